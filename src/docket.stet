@@ -1,0 +1,114 @@
+// What the clerk enters: the cases, the time in custody and the court's local rules.
+import json { Json }
+import time { Date }
+import ./stamp { Stamp }
+
+pub data Docket {
+  defendant: Name,
+  hearing: Date,
+  rules: Rules = Rules {},
+  cases: List<Case>,  // In the order in which the sentences are imposed.
+  custody: List<Span>,
+  explained_gaps: List<Period> = [],  // Time out of custody that's accounted for, as by a bond.
+  excluded: List<Period> = [],  // Time that earns no credit, as when serving an older sentence.
+}
+
+pub Docket is Json
+
+pub type Name = Text where not it.is_blank(), "can't be blank"
+
+// A case has no sentence if it was dismissed, is still pending or belongs to another court.
+pub data Case { number: Name, sentence: Sentence? = none }
+
+// A sentence runs together with the others, except as `consecutive_to` says.
+pub data Sentence { term: Term, consecutive_to: List<Name> = [] }
+
+pub data Term { years: Size = 0, months: Size = 0, days: Size = 0 }
+  where years > 0 or months > 0 or days > 0, "must be at least one day"
+
+// One stay in one jail. With no `to`, the defendant is still there at the hearing.
+pub data Span { jail: Name, from: Stamp, to: Stamp? = none, held_on: List<Name> }
+  where not held_on.is_empty(), "must be held on at least one case"
+
+// Both dates are included.
+pub data Period { from: Date, to: Date, reason: Name } where from <= to, "ends before it begins"
+
+pub data Rules {
+  partial_days: PartialDays = :any_part,
+  shared_credit: SharedCredit = :each_concurrent,
+  // If so, the sentences begin the day after. If not, the hearing date is their first day.
+  credit_hearing_day: Bool = false,
+}
+
+// When a date that was only partly spent in custody counts as a day.
+pub type PartialDays =
+  | any_part
+  | overnight  // The defendant was still held when the date ended.
+  | minimum_hours(Hours)
+
+pub type Hours = Int where 1 <= it <= 24
+
+// Which sentences get a day that was held on several cases. Consecutive ones never share it.
+pub type SharedCredit = each_concurrent | one_case
+
+// Why no worksheet can be made. A span is given by its position in `custody`.
+pub type Problem =
+  | repeated_case(Text)
+  | follows_no_earlier_sentence(number: Text, followed: Text)
+  | unknown_case(span: Size, number: Text)
+  | released_before_booking(span: Size)
+  | after_hearing(span: Size)
+  | needs_times(span: Size)
+
+pub Problem is Shown {
+  fn text(self) -> Text {
+    match self {
+      :repeated_case(number) => "case {number} is listed twice"
+      :follows_no_earlier_sentence(number, followed) =>
+        "case {number} is consecutive to {followed}, which isn't a sentenced case listed above it"
+      :unknown_case(span, number) => "custody[{span}] is held on {number}, which isn't in cases"
+      :released_before_booking(span) => "custody[{span}] ends before it begins"
+      :after_hearing(span) =>
+        "custody[{span}] has a date after the hearing (leave out \"to\" if still held)"
+      :needs_times(span) => "custody[{span}] needs times of day, since the rules count hours"
+    }
+  }
+}
+
+// Reads a docket from JSON. An unknown field is refused, so a misspelled rule can't go unnoticed.
+pub fn Docket.read(source: [u8]) -> Docket { json.decode_strict<Docket>(source) }
+
+// Fails with the first entry that contradicts another.
+pub fn Docket.check(self) {
+  for at, case in @cases { check_case(case, @cases[..at]) }
+  for at, span in @custody { @check_span(span, at) }
+}
+
+// A sentence can only follow one above it, which also rules out circles.
+fn check_case(case: Case, above: [Case]) {
+  if above.any(other => other.number == case.number) { fail Problem.repeated_case(case.number) }
+  sentence = case.sentence else return
+  for followed in sentence.consecutive_to {
+    if not above.any(other => other.number == followed and other.sentence is not none) {
+      fail Problem.follows_no_earlier_sentence(case.number, followed)
+    }
+  }
+}
+
+fn Docket.check_span(self, span: Span, at: Size) {
+  for number in span.held_on {
+    if not @cases.any(case => case.number == number) { fail Problem.unknown_case(at, number) }
+  }
+
+  @check_stamp(span.from, at)
+  release = span.to else return
+  @check_stamp(release, at)
+  if release.is_before(span.from) { fail Problem.released_before_booking(at) }
+}
+
+fn Docket.check_stamp(self, written: Stamp, span: Size) {
+  if written.date > @hearing { fail Problem.after_hearing(span) }
+  if @rules.partial_days is :minimum_hours(_) and written.minute is none {
+    fail Problem.needs_times(span)
+  }
+}

@@ -1,0 +1,56 @@
+import ./samples { docket_of, sentenced, stay }
+
+const entered = `{"defendant": "Pat Doe", "hearing": "2026-06-01",`
+  + `"rules": {"partial_days": {"minimum_hours": 8}},`
+  + `"cases": [{"number": "A", "sentence": {"term": {"days": 30}}}],`
+  + `"custody": [{"jail": "County", "from": "2026-05-01 09:00", "held_on": ["A"]}]}`
+
+test "a docket is read from JSON" {
+  expect Docket.read(entered)
+    == docket_of([sentenced("A", 30)], [stay("2026-05-01 09:00", "", ["A"])], Rules {
+      partial_days: :minimum_hours(8),
+    })
+
+  Docket.read(entered).check()
+}
+
+test "a misspelled field or a value out of range is refused" {
+  (good, bad) = each(
+    ("partial_days", "partial_day"),
+    (": 8", ": 25"),
+    (": 30", ": 0"),
+    (": 30", ": -1"),
+    ("Pat Doe", " "),
+    (`["A"]`, "[]"),
+  )
+  expect Docket.read(entered.replace(good, bad)) fails json.Error { .. }
+}
+
+test "a case can't be listed twice" {
+  expect docket_of([sentenced("A", 1), sentenced("A", 2)], []).check() fails :repeated_case("A")
+}
+
+test "a sentence can't follow itself, a later one, an unsentenced case or an unknown one" {
+  followed = each("B", "C", "A", "Z")
+  cases = [Case { number: "A" }, sentenced("B", 1, [followed]), sentenced("C", 1)]
+  expect docket_of(cases, []).check() fails :follows_no_earlier_sentence("B", _)
+}
+
+fn check_stay(from: Str, to: Str, held_on: Str = "A", rules: Rules = Rules {}) {
+  docket_of([sentenced("A", 1)], [stay(from, to, [held_on])], rules).check()
+}
+
+test "a stay names a known case, runs forward and stops by the hearing" {
+  expect check_stay("2026-05-01", "", "a") fails :unknown_case(0, "a")
+  expect check_stay("2026-05-02", "2026-05-01") fails :released_before_booking(0)
+  expect check_stay("2026-05-01 10:00", "2026-05-01 09:59") fails :released_before_booking(0)
+  expect check_stay("2026-06-02", "") fails :after_hearing(0)
+  expect check_stay("2026-05-01", "2062-05-02") fails :after_hearing(0)
+  check_stay("2026-06-01 10:00", "2026-06-01")
+}
+
+test "hours are never guessed" {
+  rules = Rules { partial_days: :minimum_hours(8) }
+  expect check_stay("2026-05-01", "", rules: rules) fails :needs_times(0)
+  expect check_stay("2026-05-01 10:00", "2026-05-03", rules: rules) fails :needs_times(0)
+}
