@@ -1,0 +1,73 @@
+// Which sentences run one after another. A case is known here by its position in the docket.
+import ./docket { Case, SharedCredit }
+
+// Whether `later` is consecutive to `earlier`, directly or through other sentences.
+pub spec fn follows(cases: [Case], later: Int, earlier: Int) -> Bool {
+  decreases later
+
+  0 <= earlier < later < cases.size and any link in 0..later {
+    is_consecutive(cases[later], cases[link]) and (link == earlier or follows(cases, link, earlier))
+  }
+}
+
+// Two cases are rivals if they can't both be credited with the same day.
+pub spec fn are_rivals(cases: [Case], rule: SharedCredit, a: Int, b: Int) -> Bool {
+  follows(cases, a, b) or follows(cases, b, a) or (rule is :one_case and a != b)
+}
+
+pub fn is_consecutive(later: Case, earlier: Case) -> Bool {
+  later.sentence is some(sentence) and sentence.consecutive_to.has(earlier.number)
+}
+
+// The cases that this one's sentence is directly consecutive to.
+pub fn links(cases: [Case], later: Size) -> List<Size> {
+  require later < cases.size
+  claim every link in result { link < later and is_consecutive(cases[later], cases[link]) }
+  claim every link in 0..later {
+    if is_consecutive(cases[later], cases[link]) { result.has(link) }
+  }
+
+  var found = List<Size>()
+  for link in 0..later {
+    if is_consecutive(cases[later], cases[link]) { found.push(link) }
+  }
+
+  found
+}
+
+pub fn rival_table(cases: [Case], rule: SharedCredit) -> List<List<Bool>> {
+  claim result.size == cases.size
+  claim every a, row in result {
+    row.size == cases.size and every b in 0..cases.size { row[b] == are_rivals(cases, rule, a, b) }
+  }
+
+  is_after = follows_table(cases)
+  List.filled_by(cases.size, a => List.filled_by(cases.size, b => {
+    is_after[a][b] or is_after[b][a] or (rule is :one_case and a != b)
+  }))
+}
+
+spec fn tabulates_follows(rows: [List<Bool>], cases: [Case]) -> Bool {
+  every later, row in rows {
+    row.size == cases.size
+      and every earlier in 0..cases.size { row[earlier] == follows(cases, later, earlier) }
+  }
+}
+
+fn follows_table(cases: [Case]) -> List<List<Bool>> {
+  claim result.size == cases.size and tabulates_follows(result, cases)
+
+  var rows = List<List<Bool>>()
+  for later in 0..cases.size {
+    invariant rows.size == later and tabulates_follows(rows, cases)
+
+    direct = links(cases, later)
+    row = List.filled_by(cases.size, earlier => {
+      direct.any(link => link == earlier or rows[link][earlier])
+    })
+
+    rows.push(row)
+  }
+
+  rows
+}
