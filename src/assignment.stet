@@ -1,0 +1,47 @@
+// Chooses the days that each case is credited with.
+import ./ledger { Ledger, Limits }
+
+// The cases take turns, and each takes as many days as it can.
+pub fn assign(take limits: Limits) -> Ledger {
+  proved require limits.is_sound()
+  claim result.limits == limits
+  claim every case in 0..result.totals.size { is_settled(result, case) }
+
+  var credits = Ledger.new(limits)
+  for case in 0..credits.totals.size {
+    invariant credits.limits == old limits
+    invariant every done in 0..case { is_settled(credits, done) }
+
+    take_open_days(edit credits, case)
+  }
+
+  credits
+}
+
+// No day is left that the case could simply be given.
+pub spec fn is_settled(credits: Ledger, case: Size) -> Bool {
+  credits.totals[case] == credits.limits.terms[case]
+    or every day in 0..credits.holders.size { credits.is_closed(case, day) }
+}
+
+fn take_open_days(edit credits: Ledger, case: Size) {
+  proved require case < credits.totals.size
+  claim credits.limits == old credits.limits
+  claim is_settled(credits, case)
+  claim every other in 0..credits.totals.size {
+    if is_settled(old credits, other) { is_settled(credits, other) }
+  }
+
+  for day in 0..credits.holders.size {
+    invariant credits.limits == old credits.limits
+    invariant if credits.has_room(case) {
+      every done in 0..day { credits.is_closed(case, done) }
+    }
+
+    invariant every other in 0..credits.totals.size {
+      if is_settled(old credits, other) { is_settled(credits, other) }
+    }
+
+    if credits.has_room(case) and credits.is_open(case, day) { credits.credit(case, day) }
+  }
+}

@@ -1,0 +1,86 @@
+// Records which cases each day is credited to. Cases and days are known by their positions.
+// The rules of credit are claims on the Ledger, so they hold however the days are chosen.
+
+// What an assignment of days has to respect.
+pub data Limits {
+  terms: List<Size>,              // In days, by case. It's 0 for a case with no sentence.
+  is_eligible: List<List<Bool>>,  // By day, and then by case.
+  is_rival: List<List<Bool>>,     // By case, and then by case.
+}
+
+pub spec fn Limits.is_sound(self) -> Bool {
+  @is_rival.size == @terms.size
+    and (every row in @is_rival { row.size == @terms.size })
+    and (every row in @is_eligible { row.size == @terms.size })
+    and every a in 0..@terms.size {
+      not @is_rival[a][a] and every b in 0..@terms.size { @is_rival[a][b] == @is_rival[b][a] }
+    }
+}
+
+pub type Ledger {
+  pub readonly limits: Limits,
+  pub readonly holders: List<List<Size>>,  // By day, the cases that are credited with it.
+  pub readonly totals: List<Size>,         // By case.
+}
+  claim @limits.is_sound()
+  claim @holders.size == @limits.is_eligible.size and @totals.size == @limits.terms.size
+
+  // A day goes only to cases that are eligible for it, and never to two rivals.
+  claim every day, cases in @holders {
+    every case in cases { case < @totals.size and @limits.is_eligible[day][case] }
+  }
+  claim every cases in @holders {
+    every a in cases {
+      every b in cases { not @limits.is_rival[a][b] }
+    }
+  }
+
+  // A case's total counts its days, and is never more than its term.
+  claim every case, total in @totals {
+    total == @holders.count(cases => cases.has(case)) and total <= @limits.terms[case]
+  }
+
+pub fn Ledger.new(take limits: Limits) -> Ledger {
+  proved require limits.is_sound()
+  claim result.limits == limits
+
+  holders = List.filled(limits.is_eligible.size, List<Size>())
+  totals = List.filled(limits.terms.size, Size(0))
+  Ledger { limits, holders, totals }
+}
+
+pub fn Ledger.has_room(self, case: Size) -> Bool { @totals[case] < @limits.terms[case] }
+
+// Whether the case is eligible for this day, and doesn't have it yet.
+pub fn Ledger.wants(self, case: Size, day: Size) -> Bool {
+  @limits.is_eligible[day][case] and not @holders[day].has(case)
+}
+
+// A case that has this day, and can't share it with `case`.
+pub fn Ledger.rival_on(self, case: Size, day: Size) -> Size? {
+  @holders[day].first_where(holder => @limits.is_rival[case][holder])
+}
+
+pub spec fn Ledger.is_closed(self, case: Size, day: Size) -> Bool {
+  not @limits.is_eligible[day][case]
+    or any holder in @holders[day] { holder == case or @limits.is_rival[case][holder] }
+}
+
+pub fn Ledger.is_open(self, case: Size, day: Size) -> Bool {
+  claim result == not @is_closed(case, day)
+
+  @wants(case, day) and @rival_on(case, day) is none
+}
+
+pub fn Ledger.credit(edit self, case: Size, day: Size) {
+  proved require case < @totals.size and day < @holders.size
+  proved require @has_room(case) and @is_open(case, day)
+  claim @limits == old @limits
+  claim @holders == (old @holders).with_item_at(day, (old @holders)[day] + [case])
+  claim every other, total in @totals {
+    total == (old @totals)[other] + if other == case { 1 } else { 0 }
+  }
+
+  @holders[day].push(case)
+  @totals[case] += 1
+}
