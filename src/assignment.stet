@@ -1,13 +1,23 @@
 // Chooses the days that each case is credited with.
 import ./ledger { Ledger, Limits }
+import ./trades
 
-// The cases take turns, and each takes as many days as it can.
+// The cases take turns, and each takes as many days as it can without lowering an earlier one's
+// total.
 pub fn assign(take limits: Limits) -> Ledger {
   proved require limits.is_sound()
   claim result.limits == limits
   claim every case in 0..result.totals.size { is_settled(result, case) }
 
   var credits = Ledger.new(limits)
+  for case in 0..credits.totals.size {
+    invariant credits.limits == old limits
+
+    take_open_days(edit credits, case)
+    trades.trade_for(edit credits, case)
+  }
+
+  // Where chains branch, a trade can open a day to a case whose turn has passed.
   for case in 0..credits.totals.size {
     invariant credits.limits == old limits
     invariant every done in 0..case { is_settled(credits, done) }

@@ -21,9 +21,59 @@ test "concurrent sentences each get a shared day, up to their terms" {
 }
 
 test "days that the first sentence can't use carry over to the next" {
-  expect assigned([2, 5], ["AB"], ["AB", "AB", "AB", "A"]) == ["A", "A", "B", ""]
+  expect assigned([2, 5], ["AB"], ["AB", "AB", "AB"]) == ["A", "A", "B"]
+  expect assigned([2, 5], ["AB"], ["AB", "AB", "AB", "A"]) == ["A", "B", "B", "A"]
 }
 
 test "a sentence beside a chain shares with all of it" {
   expect assigned([1, 1, 5], ["AB"], ["ABC", "ABC"]) == ["AC", "BC"]
+}
+
+test "a sentence moves to a day of its own, so that the next can have the shared one" {
+  expect assigned([1, 5], ["AB"], ["AB", "A"]) == ["B", "A"]
+}
+
+test "a trade can pass through several sentences" {
+  expect assigned([1, 1, 1], ["ABC"], ["AC", "AB", "B"]) == ["C", "A", "B"]
+}
+
+test "concurrent sentences move together" {
+  expect assigned([1, 1, 1], ["AC", "BC"], ["ABC", "AB"]) == ["C", "AB"]
+}
+
+test "a sentence moves so that the two that follow it can share a day" {
+  expect assigned([1, 1, 1], ["AB", "AC"], ["ABC", "AB"]) == ["BC", "A"]
+}
+
+test "nobody moves if that wins nothing" {
+  expect assigned([1, 1, 1], ["AC", "BC"], ["ABC", "A"]) == ["AB", ""]
+}
+
+type SmallTerm = Size where it <= 4
+
+// Tries every way to share out the days, and returns the totals that most favor earlier cases.
+fn best_totals(limits: Limits) -> List<Size> {
+  cases = List.filled_by(limits.terms.size, case => case)
+  var reachable = Set.of([List.filled(cases.size, Size(0))])
+  for is_eligible in limits.is_eligible {
+    before = reachable.keys()
+    for mask in 0..1 << cases.size {
+      takers = cases.filter(case => ((mask >> case) & 1) == 1)
+      if takers.any(a => not is_eligible[a] or takers.any(b => limits.is_rival[a][b])) { continue }
+      for totals in before {
+        after = cases.map(case => Size(totals[case] + ((mask >> case) & 1)))
+        if cases.all(case => after[case] <= limits.terms[case]) { reachable.add(after) }
+      }
+    }
+  }
+
+  reachable.keys().sorted().last() else panic("crediting nothing is always possible")
+}
+
+test "along a single chain, no other assignment does better" (
+  terms: [SmallTerm; 4],
+  days: [[Bool; 4]; 8],
+) {
+  limits = Limits { ..limits_of(terms, ["ABCD"], []), is_eligible: days.map(day => copy day[..]) }
+  expect assign(limits).totals == best_totals(limits)
 }

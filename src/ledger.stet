@@ -74,7 +74,7 @@ pub fn Ledger.is_open(self, case: Size, day: Size) -> Bool {
 
 pub fn Ledger.credit(edit self, case: Size, day: Size) {
   proved require case < @totals.size and day < @holders.size
-  proved require @has_room(case) and @is_open(case, day)
+  proved require @has_room(case) and not @is_closed(case, day)
   claim @limits == old @limits
   claim @holders == (old @holders).with_item_at(day, (old @holders)[day] + [case])
   claim every other, total in @totals {
@@ -83,4 +83,15 @@ pub fn Ledger.credit(edit self, case: Size, day: Size) {
 
   @holders[day].push(case)
   @totals[case] += 1
+}
+
+pub fn Ledger.withdraw(edit self, case: Size, day: Size) {
+  proved require day < @holders.size and @holders[day].has(case)
+  claim @limits == old @limits
+  claim every other, total in @totals {
+    total == (old @totals)[other] - if other == case { 1 } else { 0 }
+  }
+
+  @holders[day].retain(holder => holder != case)
+  @totals[case] -= 1
 }
