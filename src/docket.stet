@@ -59,6 +59,7 @@ pub type Problem =
   | released_before_booking(span: Size)
   | after_hearing(span: Size)
   | needs_times(span: Size)
+  | past_the_calendar(Text)
 
 pub Problem is Shown {
   fn text(self) -> Text {
@@ -71,6 +72,7 @@ pub Problem is Shown {
       :after_hearing(span) =>
         "custody[{span}] has a date after the hearing (leave out \"to\" if still held)"
       :needs_times(span) => "custody[{span}] needs times of day, since the rules count hours"
+      :past_the_calendar(number) => "case {number} would run to the end of the year 9999 or later"
     }
   }
 }

@@ -1,0 +1,107 @@
+// Lays the sentences out in time.
+import time { Date }
+import ./chains { is_consecutive }
+import ./docket { Case, Docket, Problem, Term }
+
+// A sentence waits for those that it follows, and then runs. Both are counted in days.
+pub data Slot { wait: Size, days: Size }
+
+// Each sentence begins as soon as all those that it follows have ended.
+pub spec fn is_in_turn(slots: [Slot], cases: [Case], at: Int) -> Bool {
+  (every link in 0..at {
+    if is_consecutive(cases[at], cases[link]) {
+      slots[link].wait + slots[link].days <= slots[at].wait
+    }
+  })
+    and (slots[at].wait == 0 or any link in 0..at {
+      is_consecutive(cases[at], cases[link])
+        and slots[link].wait + slots[link].days == slots[at].wait
+    })
+}
+
+pub fn lay_out(cases: [Case], days_left: [Size]) -> List<Slot> {
+  require days_left.size == cases.size
+  claim result.size == cases.size
+  claim every at, slot in result { slot.days == days_left[at] and is_in_turn(result, cases, at) }
+
+  var slots = List<Slot>()
+  for at, days in days_left {
+    invariant slots.size == at
+    invariant every done, slot in slots {
+      slot.days == days_left[done] and is_in_turn(slots, cases, done)
+    }
+
+    slots.push(Slot { wait: next_wait(cases, slots), days })
+  }
+
+  slots
+}
+
+// The wait of the first case that has no slot yet.
+fn next_wait(cases: [Case], slots: [Slot]) -> Size {
+  ends = chains.links(cases, slots.size).map(link => slots[link].wait + slots[link].days)
+  ends.max() else 0
+}
+
+// Each case's term in days, or 0 if it has no sentence. Months differ in length, so a term is
+// measured where it would fall with no credit. Each day of credit then takes exactly one day off.
+pub fn term_days(entered: Docket) -> List<Size> {
+  claim if succeeds {
+    result.size == entered.cases.size
+      and every at, days in result { is_length_of(days, entered.cases[at]) }
+  }
+
+  var slots = List<Slot>()
+  for at, case in entered.cases {
+    invariant slots.size == at
+    invariant every done, slot in slots { is_length_of(slot.days, entered.cases[done]) }
+
+    wait = next_wait(entered.cases, slots)
+    days = measure(entered, case, wait) else fail Problem.past_the_calendar(case.number)
+    slots.push(Slot { wait, days })
+  }
+
+  slots.map(slot => slot.days)
+}
+
+// This says nothing of a term that has months or years, which is left to tests.
+pub spec fn is_length_of(days: Int, case: Case) -> Bool {
+  sentence = case.sentence else return days == 0
+  sentence.term.years > 0 or sentence.term.months > 0 or days == sentence.term.days
+}
+
+// Returns none if the term runs off the end of the calendar.
+fn measure(entered: Docket, case: Case, wait: Size) -> Size? {
+  claim if result is some(days) { is_length_of(days, case) }
+
+  term: Term = case.sentence?.term else return 0
+  begins = try date_at(entered, wait)
+  after_months = try begins.plus_months(term.years * 12 + term.months)
+  time.days_between(begins, try after_months.plus_days(term.days))
+}
+
+// The date that's this many days after the first sentences begin.
+fn date_at(entered: Docket, offset: Int) -> Date? {
+  entered.hearing.plus_days(if entered.rules.credit_hearing_day { offset + 1 } else { offset })
+}
+
+// The first date still to be served, or none if credit covers the whole term.
+pub fn first_date(entered: Docket, slot: Slot) -> Date? {
+  if slot.days == 0 { return none }
+  date_at(entered, slot.wait) else panic("credit never makes a measured sentence begin later")
+}
+
+// The last date to be served. A sentence never ends before the hearing that imposes it.
+pub fn last_date(entered: Docket, slot: Slot) -> Date {
+  claim is_last_date(result, entered, slot)
+
+  if slot.wait + slot.days == 0 { return entered.hearing }
+  date_at(entered, slot.wait + slot.days - 1)
+    else panic("credit never makes a measured sentence end later")
+}
+
+pub spec fn is_last_date(date: Date, entered: Docket, slot: Slot) -> Bool {
+  served_at_hearing = if entered.rules.credit_hearing_day { 0 } else { 1 }
+  days_after_hearing = max(0, slot.wait + slot.days - served_at_hearing)
+  date.day_number() == entered.hearing.day_number() + days_after_hearing
+}
