@@ -1,0 +1,210 @@
+// The library's entry point. `prepare` turns a docket into the worksheet for the hearing.
+import time { Date }
+import ./assignment
+import ./chains { are_rivals, follows }
+import ./custody { Bar, bar_on, is_in_calendar, was_held }
+import ./docket { Docket }
+import ./ledger { Ledger, Limits }
+import ./schedule { Slot }
+
+pub data Worksheet {
+  cases: List<CaseLine>,  // In the docket's order.
+  days: List<DayLine>,    // Every date from the first booking to the hearing.
+}
+
+pub data CaseLine {
+  number: Text,
+  term_days: Size,
+  credit: Size,
+  slot: Slot,     // What's left to serve.
+  begins: Date?,  // None if nothing is left to serve.
+  ends: Date?,    // None if there's no sentence.
+}
+
+// There's an outcome for each of the worksheet's cases.
+pub data DayLine { date: Date, outcomes: List<Outcome> }
+
+pub type Outcome = not_held | credited | not_credited(Reason)
+
+pub type Reason = no_sentence | barred(Bar) | term_covered | credited_to(case: Size)
+
+pub fn prepare(entered: Docket) -> Worksheet fails docket.Problem {
+  claim if succeeds { lists_each_date_once(result.days, entered) }
+  claim if succeeds {
+    every day in result.days { credits_no_chain_twice(day, entered) }
+  }
+
+  claim if succeeds {
+    every day in result.days { accounts_for(day, entered) }
+  }
+
+  claim if succeeds { adds_up(result.cases, result.days) }
+  claim if succeeds { is_scheduled(result.cases, entered) }
+
+  entered.check()
+  calendar = custody.calendar(entered)
+  credits = assignment.assign(limits_of(entered, calendar))
+  days = List.filled_by(calendar.size, day => day_line(entered, calendar[day], credits, day))
+  Worksheet { cases: case_lines(entered, credits), days }
+}
+
+// The last date that any sentence runs to, or none if there are no sentences.
+pub fn Worksheet.final_date(self) -> Date? {
+  @cases.filter_map(line => line.ends).max_by(date => date)
+}
+
+spec fn lists_each_date_once(days: [DayLine], entered: Docket) -> Bool {
+  (every i, a in days {
+    every j, b in days {
+      if i < j { a.date < b.date }
+    }
+  })
+    and every date: Date {
+      if is_in_calendar(entered, date) {
+        any day in days { day.date == date }
+      }
+    }
+}
+
+// Every case has an outcome on this day, and it's true.
+spec fn accounts_for(day: DayLine, entered: Docket) -> Bool {
+  day.outcomes.size == entered.cases.size and every at, outcome in day.outcomes {
+    (outcome is not :not_held) == was_held(entered, entered.cases[at].number, day.date)
+      and match outcome {
+        :not_held => true
+        :credited => bar_on(day.date, entered) is none
+        :not_credited(:no_sentence) => entered.cases[at].sentence is none
+        :not_credited(:barred(bar)) => bar_on(day.date, entered) == bar
+        :not_credited(:term_covered) => true  // See `adds_up`.
+        :not_credited(:credited_to(other)) => day.outcomes.get(other) is some(:credited)
+          and are_rivals(entered.cases, entered.rules.shared_credit, at, other)
+      }
+  }
+}
+
+spec fn credits_no_chain_twice(day: DayLine, entered: Docket) -> Bool {
+  every a, first in day.outcomes {
+    every b, second in day.outcomes {
+      if a != b and first is :credited and second is :credited {
+        not follows(entered.cases, a, b) and entered.rules.shared_credit is :each_concurrent
+      }
+    }
+  }
+}
+
+spec fn adds_up(lines: [CaseLine], days: [DayLine]) -> Bool {
+  every at, line in lines {
+    line.credit == days.count(day => day.outcomes.get(at) is some(:credited))
+      and every day in days {
+        if day.outcomes.get(at) is some(:not_credited(:term_covered)) {
+          line.credit == line.term_days
+        }
+      }
+  }
+}
+
+spec fn is_scheduled(lines: [CaseLine], entered: Docket) -> Bool {
+  lines.size == entered.cases.size and every at, line in lines {
+    line.number == entered.cases[at].number
+      and schedule.is_length_of(line.term_days, entered.cases[at])
+      and line.credit + line.slot.days == line.term_days
+      and schedule.is_in_turn(lines.map(other => other.slot), entered.cases, at)
+      and if line.ends is some(date) {
+        schedule.is_last_date(date, entered, line.slot)
+      } else {
+        entered.cases[at].sentence is none
+      }
+  }
+}
+
+spec fn has_cases_of(limits: Limits, entered: Docket) -> Bool {
+  limits.terms.size == entered.cases.size and every a in 0..entered.cases.size {
+    schedule.is_length_of(limits.terms[a], entered.cases[a]) and every b in 0..entered.cases.size {
+      limits.is_rival[a][b] == are_rivals(entered.cases, entered.rules.shared_credit, a, b)
+    }
+  }
+}
+
+spec fn has_day(limits: Limits, day: Size, held: custody.Day) -> Bool {
+  every case, is_eligible in limits.is_eligible[day] {
+    is_eligible == (held.is_held_on[case] and held.bar is none)
+  }
+}
+
+fn limits_of(entered: Docket, calendar: [custody.Day]) -> Limits {
+  proved require every held in calendar { held.is_held_on.size == entered.cases.size }
+  claim if succeeds { result.is_sound() and has_cases_of(result, entered) }
+  claim if succeeds {
+    result.is_eligible.size == calendar.size
+      and every day, held in calendar { has_day(result, day, held) }
+  }
+
+  Limits {
+    terms: schedule.term_days(entered),
+    is_eligible: calendar.map(day => day.is_held_on.map(is_held => is_held and day.bar is none)),
+    is_rival: chains.rival_table(entered.cases, entered.rules.shared_credit),
+  }
+}
+
+fn case_lines(entered: Docket, credits: Ledger) -> List<CaseLine> {
+  proved require has_cases_of(credits.limits, entered)
+  claim is_scheduled(result, entered)
+  claim every at, line in result {
+    line.credit == credits.totals[at] and line.term_days == credits.limits.terms[at]
+  }
+
+  terms = credits.limits.terms
+  days_left = List.filled_by(terms.size, at => Size(terms[at] - credits.totals[at]))
+  slots = schedule.lay_out(entered.cases, days_left)
+  List.filled_by(terms.size, at => CaseLine {
+    number: entered.cases[at].number,
+    term_days: terms[at],
+    credit: credits.totals[at],
+    slot: slots[at],
+    begins: schedule.first_date(entered, slots[at]),
+    ends: if entered.cases[at].sentence is none {
+      none
+    } else {
+      schedule.last_date(entered, slots[at])
+    },
+  })
+}
+
+fn day_line(entered: Docket, held: custody.Day, credits: Ledger, day: Size) -> DayLine {
+  proved require custody.describes(held, entered) and has_cases_of(credits.limits, entered)
+  proved require day < credits.holders.size and has_day(credits.limits, day, held)
+  proved require every case in 0..entered.cases.size { assignment.is_settled(credits, case) }
+  claim result.date == held.date
+  claim every case, outcome in result.outcomes {
+    (outcome is :credited) == credits.holders[day].has(case)
+      and if outcome is :not_credited(:term_covered) { not credits.has_room(case) }
+  }
+
+  claim accounts_for(result, entered) and credits_no_chain_twice(result, entered)
+
+  DayLine {
+    date: held.date,
+    outcomes: List.filled_by(
+      entered.cases.size,
+      case => outcome_of(entered, held, credits, case, day),
+    ),
+  }
+}
+
+fn outcome_of(
+  entered: Docket,
+  held: custody.Day,
+  credits: Ledger,
+  case: Size,
+  day: Size,
+) -> Outcome {
+  if credits.holders[day].has(case) { return :credited }
+  if not held.is_held_on[case] { return :not_held }
+  if entered.cases[case].sentence is none { return :not_credited(:no_sentence) }
+  if held.bar is some(bar) { return :not_credited(:barred(bar)) }
+  if credits.has_room(case) and credits.rival_on(case, day) is some(rival) {
+    return :not_credited(:credited_to(rival))
+  }
+
+  :not_credited(:term_covered)
+}

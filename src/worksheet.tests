@@ -1,0 +1,66 @@
+import ./docket { Case, Rules }
+import ./samples { date, docket_of, period, sentenced, stay }
+
+fn summary(entered: Docket) -> List<Text> {
+  prepare(entered).cases.map(line => {
+    ends = line.ends else return "{line.number} {line.credit}"
+    "{line.number} {line.credit} {ends}"
+  })
+}
+
+// Twenty days on both cases.
+fn both_held(cases: [Case], rules: Rules = Rules {}) -> Docket {
+  docket_of(cases, [stay("2026-05-12", "", ["A", "B"])], rules)
+}
+
+test "concurrent sentences each get the days, unless the rules give a day to one case" {
+  cases = [sentenced("A", 30), sentenced("B", 60)]
+  expect summary(both_held(cases)) == ["A 20 2026-06-10", "B 20 2026-07-10"]
+  expect summary(both_held(cases, Rules { shared_credit: :one_case }))
+    == ["A 20 2026-06-10", "B 0 2026-07-30"]
+}
+
+test "consecutive sentences get the days once between them" {
+  expect summary(both_held([sentenced("A", 30), sentenced("B", 60, ["A"])]))
+    == ["A 20 2026-06-10", "B 0 2026-08-09"]
+  expect summary(both_held([sentenced("A", 15), sentenced("B", 60, ["A"])]))
+    == ["A 15 2026-06-01", "B 5 2026-07-25"]
+}
+
+test "a transfer from one case's jail to another's is one day along a chain" {
+  spans = [
+    stay("2026-05-01", "2026-05-03", ["A"], jail: "City"),
+    stay("2026-05-03", "2026-05-05", ["B"]),
+  ]
+  expect summary(docket_of([sentenced("A", 10), sentenced("B", 10, ["A"])], spans))
+    == ["A 3 2026-06-07", "B 2 2026-06-15"]
+}
+
+test "each day that isn't credited has its reason" {
+  var entered = docket_of(
+    [sentenced("A", 1), sentenced("B", 9, ["A"]), Case { number: "C" }],
+    [stay("2026-05-28", "2026-05-31", ["A", "B"]), stay("2026-06-01", "", ["B", "C"])],
+    Rules { partial_days: :overnight },
+  )
+  entered.excluded.push(period("2026-05-30", "2026-05-30", "contempt"))
+
+  excluded = Outcome.not_credited(:barred(:excluded("contempt")))
+  partial = Outcome.not_credited(:barred(:partial_day))
+  days = prepare(entered).days
+  expect days.size == 5 and days[0].date == date("2026-05-28")
+  expect days[0].outcomes == [:credited, :not_credited(:credited_to(0)), :not_held]
+  expect days[1].outcomes == [:not_credited(:term_covered), :credited, :not_held]
+  expect days[2].outcomes == [excluded, excluded, :not_held]
+  expect days[3].outcomes == [partial, partial, :not_held]
+  expect days[4].outcomes
+    == [:not_held, :not_credited(:barred(:hearing_day)), :not_credited(:no_sentence)]
+}
+
+test "with no custody, the whole term is left" {
+  entered = docket_of([sentenced("A", 30), Case { number: "B" }], [])
+  expect summary(entered) == ["A 0 2026-06-30", "B 0"]
+  expect prepare(entered).final_date() == date("2026-06-30")
+  expect prepare(docket_of([], [])).final_date() is none
+}
+
+expect prepare(docket_of([], [stay("2026-05-01", "", ["A"])])) fails :unknown_case(0, "A")
