@@ -53,7 +53,7 @@ pub spec fn describes(day: Day, entered: Docket) -> Bool {
     }
 }
 
-fn dates_to_hearing(entered: Docket) -> List<Date> {
+pub fn dates_to_hearing(entered: Docket) -> List<Date> {
   claim every date: Date { result.has(date) == is_in_calendar(entered, date) }
   claim every i, a in result {
     every j, b in result {
@@ -76,8 +76,10 @@ fn day_on(date: Date, entered: Docket) -> Day {
   }
 }
 
-fn spans_on(date: Date, spans: [Span]) -> List<Span> {
-  spans.filter(span => span.from.date <= date <= (span.to?.date else date))
+fn spans_on(date: Date, spans: [Span]) -> List<Span> { spans.filter(span => includes(span, date)) }
+
+pub fn includes(span: Span, date: Date) -> Bool {
+  span.from.date <= date <= (span.to?.date else date)
 }
 
 pub fn bar_on(date: Date, entered: Docket) -> Bar? {

@@ -4,12 +4,14 @@ import ./assignment
 import ./chains { are_rivals, follows }
 import ./custody { Bar, bar_on, is_in_calendar, was_held }
 import ./docket { Docket }
+import ./gaps { Gap, is_flagged, needs_flag }
 import ./ledger { Ledger, Limits }
 import ./schedule { Slot }
 
 pub data Worksheet {
   cases: List<CaseLine>,  // In the docket's order.
   days: List<DayLine>,    // Every date from the first booking to the hearing.
+  unexplained_gaps: List<Gap>,
 }
 
 pub data CaseLine {
@@ -40,12 +42,21 @@ pub fn prepare(entered: Docket) -> Worksheet fails docket.Problem {
 
   claim if succeeds { adds_up(result.cases, result.days) }
   claim if succeeds { is_scheduled(result.cases, entered) }
+  claim if succeeds {
+    every date: Date {
+      is_flagged(result.unexplained_gaps, date) == needs_flag(entered, date)
+    }
+  }
 
   entered.check()
   calendar = custody.calendar(entered)
   credits = assignment.assign(limits_of(entered, calendar))
   days = List.filled_by(calendar.size, day => day_line(entered, calendar[day], credits, day))
-  Worksheet { cases: case_lines(entered, credits), days }
+  Worksheet {
+    cases: case_lines(entered, credits),
+    days,
+    unexplained_gaps: gaps.unexplained(entered),
+  }
 }
 
 // The last date that any sentence runs to, or none if there are no sentences.

@@ -1,0 +1,52 @@
+// Finds the dates that nothing in the docket accounts for. A booking may be missing there.
+import time { Date }
+import ./custody { is_in_calendar, touches }
+import ./docket { Docket }
+
+// Both dates are included.
+pub data Gap { from: Date, to: Date }
+
+pub spec fn is_flagged(gaps: [Gap], date: Date) -> Bool {
+  any gap in gaps { gap.from <= date <= gap.to }
+}
+
+// The hearing accounts for its own date.
+pub spec fn needs_flag(entered: Docket, date: Date) -> Bool {
+  is_in_calendar(entered, date)
+    and date != entered.hearing
+    and (every span in entered.custody { not touches(span, date) })
+    and (every period in entered.explained_gaps { date < period.from or period.to < date })
+    and (every period in entered.excluded { date < period.from or period.to < date })
+}
+
+pub fn unexplained(entered: Docket) -> List<Gap> {
+  claim every date: Date { is_flagged(result, date) == needs_flag(entered, date) }
+
+  join(custody.dates_to_hearing(entered).filter(date => not is_accounted_for(date, entered)))
+}
+
+fn is_accounted_for(date: Date, entered: Docket) -> Bool {
+  date == entered.hearing
+    or entered.custody.any(span => custody.includes(span, date))
+    or entered.explained_gaps.any(period => period.from <= date <= period.to)
+    or entered.excluded.any(period => period.from <= date <= period.to)
+}
+
+// Makes one gap of each run of neighboring dates.
+fn join(dates: [Date]) -> List<Gap> {
+  claim every date: Date { is_flagged(result, date) == dates.has(date) }
+
+  var gaps = List<Gap>()
+  for at, next in dates {
+    invariant every gap in gaps { gap.from <= gap.to }
+    invariant every date: Date { is_flagged(gaps, date) == dates[..at].has(date) }
+
+    if gaps.last() is some(gap) and time.days_between(gap.to, next) == 1 {
+      gaps[gaps.size - 1].to = next
+    } else {
+      gaps.push(Gap { from: next, to: next })
+    }
+  }
+
+  gaps
+}

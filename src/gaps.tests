@@ -1,0 +1,27 @@
+import ./samples { docket_of, period, sentenced, stay }
+
+fn flagged(entered: Docket) -> List<Text> { unexplained(entered).map(gap => "{gap.from} {gap.to}") }
+
+fn with_stays(spans: [docket.Span]) -> Docket { docket_of([sentenced("A", 1)], spans) }
+
+test "a single missing date is a gap, but a booking on the next date leaves none" {
+  first = stay("2026-05-01", "2026-05-10", ["A"])
+  expect flagged(with_stays([stay("2026-05-12", "", ["A"]), first])) == ["2026-05-11 2026-05-11"]
+  expect flagged(with_stays([stay("2026-05-11", "", ["A"]), first])) == []
+}
+
+test "a short stay inside a long one leaves no gap" {
+  spans = [stay("2026-05-01", "", ["A"]), stay("2026-05-03", "2026-05-04", ["A"])]
+  expect flagged(with_stays(spans)) == []
+}
+
+test "what an explanation leaves over is still flagged, up to the day before the hearing" {
+  var entered = with_stays([stay("2026-05-01", "2026-05-10", ["A"])])
+  expect flagged(entered) == ["2026-05-11 2026-05-31"]
+  entered.explained_gaps.push(period("2026-05-13", "2026-05-20", "bond"))
+  expect flagged(entered) == ["2026-05-11 2026-05-12", "2026-05-21 2026-05-31"]
+  entered.excluded.push(period("2026-05-21", "2026-07-01", "in prison"))
+  expect flagged(entered) == ["2026-05-11 2026-05-12"]
+}
+
+expect flagged(with_stays([])) == []
