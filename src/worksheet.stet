@@ -1,4 +1,5 @@
 // The library's entry point. `prepare` turns a docket into the worksheet for the hearing.
+import json { Json }
 import time { Date }
 import ./assignment
 import ./chains { are_rivals, follows }
@@ -13,6 +14,8 @@ pub data Worksheet {
   days: List<DayLine>,    // Every date from the first booking to the hearing.
   unexplained_gaps: List<Gap>,
 }
+
+pub Worksheet is Json
 
 pub data CaseLine {
   number: Text,

@@ -1,0 +1,37 @@
+// These tests run the real main on a simulated machine.
+import server/scenarios { CommandResult, run_command }
+
+const example: Str = embed "../examples/rivera.json"
+const example_worksheet: Str = embed "../examples/rivera.txt"
+
+fn with_tool(scene: fn()) {
+  scenarios.run(main, autostart: false, files: [("docket.json", example)], scene)
+}
+
+test "the example's worksheet, from a file or standard input" with scenarios {
+  with_tool(() => {
+    expect run_command("docket.json") == CommandResult { stdout: example_worksheet }
+    expect run_command("-", input: example) == CommandResult { stdout: example_worksheet }
+  })
+}
+
+test "the JSON holds the whole worksheet" with scenarios {
+  with_tool(() => {
+    printed = run_command("--json docket.json").stdout
+    expect json.decode<worksheet.Worksheet>(printed) == worksheet.prepare(Docket.read(example))
+    expect printed.contains(`"unexplained_gaps":[{"from":"2026-04-23","to":"2026-05-03"}]`)
+  })
+}
+
+test "a docket that's refused or missing gives a message and no worksheet" with scenarios {
+  with_tool(() => {
+    expect run_command("-", input: example.replace(`["TR-7"]`, `["TR-8"]`)) == CommandResult {
+      exit_code: 1,
+      stderr: "credit: custody[2] is held on TR-8, which isn't in cases\n",
+    }
+
+    expect run_command("-", input: "[").exit_code == 1
+    expect run_command("x")
+      == CommandResult { exit_code: 2, stderr: "credit: \"x\": no such file or folder\n" }
+  })
+}

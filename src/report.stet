@@ -1,0 +1,149 @@
+// Writes a worksheet as plain text, for the judge.
+import printf
+import time { Date }
+import unicode
+import ./docket { Case, Docket, Rules, Term }
+import ./worksheet { CaseLine, Outcome, Worksheet }
+
+// `sheet` is the worksheet that was prepared from `entered`.
+pub fn text(entered: Docket, sheet: Worksheet) -> Text {
+  [
+    section("CREDIT FOR DAYS SERVED", heading(entered, sheet)),
+    section("FOR THE JUDGE", flags(sheet)),
+    section("SENTENCES", sentences(entered, sheet)),
+    section("DAYS IN CUSTODY", days_in_custody(sheet)),
+    section("EXPLAINED GAPS", explanations(entered)),
+    section("LOCAL RULES", local_rules(entered.rules)),
+  ].join("\n")
+}
+
+fn section(title: Str, body: Str) -> Text {
+  if body.is_empty() { "{title}\nNone.\n" } else { "{title}\n{body}" }
+}
+
+fn heading(entered: Docket, sheet: Worksheet) -> Text {
+  held = sheet.days.count(day => day.outcomes.any(outcome => outcome is not :not_held))
+  credited = sheet.days.count(day => day.outcomes.has(:credited))
+
+  var lines = "Defendant:  {printf.replace_control_chars(entered.defendant)}\n"
+  lines.add("Hearing:    {entered.hearing}\n")
+  lines.add("In custody: {days(held)} ({credited} credited, {held - credited} not credited)\n")
+  if sheet.final_date() is some(date) { lines.add("Final date: {date}\n") }
+  lines
+}
+
+fn flags(sheet: Worksheet) -> Text {
+  var lines = ""
+  for gap in sheet.unexplained_gaps {
+    lines.add("Unexplained gap in custody: {dates(gap.from, gap.to)}.\n")
+  }
+
+  lines
+}
+
+fn sentences(entered: Docket, sheet: Worksheet) -> Text {
+  titled_table(
+    ["Case", "Sentence", "Days", "Credit", "Left", "Begins", "Ends"],
+    List.filled_by(sheet.cases.size, at => sentence_row(entered.cases[at], sheet.cases[at])),
+    [:left, :left, :right, :right, :right],
+  )
+}
+
+fn sentence_row(case: Case, line: CaseLine) -> List<Text> {
+  sentence = case.sentence else return [line.number, "none"]
+  ends = line.ends else panic("a sentenced case has an end date")
+  var imposed = term_text(sentence.term)
+  if not sentence.consecutive_to.is_empty() {
+    imposed.add(" after " + sentence.consecutive_to.join(" and "))
+  }
+
+  begins = if line.begins is some(date) { "{date}" } else { "time served" }
+  [line.number, imposed, "{line.term_days}", "{line.credit}", "{line.slot.days}", begins, "{ends}"]
+}
+
+fn term_text(term: Term) -> Text {
+  var parts = List<Text>()
+  if term.years > 0 { parts.push(term.years.with_noun("year", "years")) }
+  if term.months > 0 { parts.push(term.months.with_noun("month", "months")) }
+  if term.days > 0 { parts.push(days(term.days)) }
+  parts.join(" ")
+}
+
+// Neighboring dates with the same outcomes share their rows, with one row for each case held on.
+// Only the first has the dates, so that the Days column adds up to the days in custody.
+fn days_in_custody(sheet: Worksheet) -> Text {
+  var rows = List<List<Text>>()
+  for run in sheet.days.chunks_by(day => day.outcomes[..]) {
+    var when: List<Text> = ["{run[0].date}", "{run[run.size - 1].date}", "{run.size}"]
+    for case, outcome in run[0].outcomes {
+      words = outcome_text(outcome, sheet.cases) else continue
+      rows.push(when + [sheet.cases[case].number, words])
+      when = ["", "", ""]
+    }
+  }
+
+  titled_table(["From", "To", "Days", "Held on", "Outcome"], rows, [:left, :left, :right])
+}
+
+fn outcome_text(outcome: Outcome, cases: [CaseLine]) -> Text? {
+  match outcome {
+    :not_held => none
+    :credited => "credited"
+    :not_credited(reason) => "not credited: {reason_text(reason, cases)}"
+  }
+}
+
+fn reason_text(reason: worksheet.Reason, cases: [CaseLine]) -> Text {
+  match reason {
+    :no_sentence => "no sentence in this case"
+    :barred(:hearing_day) => "sentences begin on the hearing date"
+    :barred(:excluded(why)) => "excluded ({why})"
+    :barred(:partial_day) => "partial day under the local rule"
+    :term_covered => "other days cover the whole term"
+    :credited_to(other) => "already counted toward {cases[other].number}"
+  }
+}
+
+fn explanations(entered: Docket) -> Text {
+  var lines = ""
+  for period in entered.explained_gaps {
+    lines.add("{dates(period.from, period.to)}: {printf.replace_control_chars(period.reason)}\n")
+  }
+
+  lines
+}
+
+fn local_rules(rules: Rules) -> Text {
+  partial_days = match rules.partial_days {
+    :any_part => "Any part of a date in custody counts as a day."
+    :overnight => "A date counts if the defendant was still held when it ended."
+    :minimum_hours(hours) =>
+      "A date counts if the defendant was held for at least {hours.with_noun("hour", "hours")}."
+  }
+
+  shared_credit = match rules.shared_credit {
+    :each_concurrent => "Concurrent sentences can share a day. Consecutive sentences can't."
+    :one_case => "A day is credited to one case only, even if sentences are concurrent."
+  }
+
+  hearing_day = if rules.credit_hearing_day {
+    "The hearing date can earn credit, and sentences begin the day after."
+  } else {
+    "Sentences begin on the hearing date, so it earns no credit."
+  }
+
+  "{partial_days} A transfer date is one day.\n{shared_credit}\n{hearing_day}\n"
+}
+
+// With no rows, there are no titles either.
+fn titled_table(titles: List<Text>, take rows: List<List<Text>>, aligned: [unicode.Align]) -> Text {
+  if rows.is_empty() { return "" }
+  rows.insert(0, titles)
+  unicode.format_table(rows, aligned)
+}
+
+fn dates(from: Date, to: Date) -> Text {
+  "{from} to {to} ({days(time.days_between(from, to) + 1)})"
+}
+
+fn days(count: Int) -> Text { count.with_noun("day", "days") }

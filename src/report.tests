@@ -1,0 +1,33 @@
+import ./samples { docket_of, period, sentenced, stay }
+
+fn printed(entered: Docket) -> Text { text(entered, worksheet.prepare(entered)) }
+
+test "the local rules are stated, with the days that they and the exclusions cost" {
+  rules = Rules {
+    partial_days: :minimum_hours(8),
+    shared_credit: :one_case,
+    credit_hearing_day: true,
+  }
+
+  var entered = docket_of([sentenced("A", 9)], [stay("2026-05-29 23:00", "", ["A"])], rules)
+  entered.excluded.push(period("2026-05-30", "2026-05-31", "contempt"))
+
+  page = printed(entered)
+  expect page.contains("4 days (1 credited, 3 not credited)")
+  expect page.contains("2026-05-29     1  A        not credited: partial day under the local rule")
+  expect page.contains("2026-05-31     2  A        not credited: excluded (contempt)")
+  expect page.contains(each("at least 8 hours", "one case only", "begin the day after"))
+}
+
+test "an empty section says so" { expect printed(docket_of([], [])).count("\nNone.\n") == 4 }
+
+test "a name or a reason can't add lines to the worksheet" {
+  forged = "x\nFinal date: today"
+  var entered = docket_of([sentenced(forged, 9)], [stay("2026-05-30", "", [forged])])
+  entered.defendant = forged
+  entered.excluded.push(period("2026-05-30", "2026-05-30", forged))
+  entered.explained_gaps.push(period("2026-05-01", "2026-05-02", forged))
+  expect printed(entered).count("\nFinal date") == 1
+}
+
+expect term_text(Term { years: 1, months: 2, days: 1 }) == "1 year 2 months 1 day"
