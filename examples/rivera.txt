@@ -33,4 +33,5 @@ EXPLAINED GAPS
 LOCAL RULES
 Any part of a date in custody counts as a day. A transfer date is one day.
 Concurrent sentences can share a day. Consecutive sentences can't.
+Cases are credited in order, from the first to the last.
 Sentences begin on the hearing date, so it earns no credit.

@@ -1,17 +1,23 @@
 // Chooses the days that each case is credited with.
+import ./docket { CreditOrder }
 import ./ledger { Ledger, Limits }
 import ./trades
 
 // The cases take turns, and each takes as many days as it can without lowering an earlier one's
 // total.
-pub fn assign(take limits: Limits) -> Ledger {
+pub fn assign(take limits: Limits, order: CreditOrder) -> Ledger {
   proved require limits.is_sound()
   claim result.limits == limits
   claim every case in 0..result.totals.size { is_settled(result, case) }
 
   var credits = Ledger.new(limits)
-  for case in 0..credits.totals.size {
+  for turn in 0..credits.totals.size {
     invariant credits.limits == old limits
+
+    case = match order {
+      :first_to_last => turn
+      :last_to_first => credits.totals.size - 1 - turn
+    }
 
     take_open_days(edit credits, case)
     trades.trade_for(edit credits, case)

@@ -12,7 +12,7 @@ fn limits_of(terms: [Size], rivals: [Str], days: [Str]) -> Limits {
 }
 
 fn assigned(terms: [Size], rivals: [Str], days: [Str]) -> List<Text> {
-  credits = assign(limits_of(terms, rivals, days))
+  credits = assign(limits_of(terms, rivals, days), :first_to_last)
   credits.holders.map(cases => cases.sorted().map(case => "{Char(letters[case])}").join(""))
 }
 
@@ -75,5 +75,5 @@ test "along a single chain, no other assignment does better" (
   days: [[Bool; 4]; 8],
 ) {
   limits = Limits { ..limits_of(terms, ["ABCD"], []), is_eligible: days.map(day => copy day[..]) }
-  expect assign(limits).totals == best_totals(limits)
+  expect assign(limits, :first_to_last).totals == best_totals(limits)
 }

@@ -36,6 +36,7 @@ pub data Period { from: Date, to: Date, reason: Name } where from <= to, "ends b
 pub data Rules {
   partial_days: PartialDays = :any_part,
   shared_credit: SharedCredit = :each_concurrent,
+  credit_order: CreditOrder = :first_to_last,
   // If so, the sentences begin the day after. If not, the hearing date is their first day.
   credit_hearing_day: Bool = false,
 }
@@ -50,6 +51,14 @@ pub type Hours = Int where 1 <= it <= 24
 
 // Which sentences get a day that was held on several cases. Consecutive ones never share it.
 pub type SharedCredit = each_concurrent | one_case
+
+// The order in which the docket's cases take their turns at the days that they can't share.
+pub type CreditOrder = first_to_last | last_to_first
+
+pub table CreditOrder.opposite(self) -> CreditOrder {
+  :first_to_last => :last_to_first
+  :last_to_first => :first_to_last
+}
 
 // Why no worksheet can be made. A span is given by its position in `custody`.
 pub type Problem =

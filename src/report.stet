@@ -38,6 +38,10 @@ fn flags(sheet: Worksheet) -> Text {
     lines.add("Unexplained gap in custody: {dates(gap.from, gap.to)}.\n")
   }
 
+  if sheet.sooner_in_opposite_order is some(date) {
+    lines.add("Crediting the cases in the opposite order would end custody sooner, on {date}.\n")
+  }
+
   lines
 }
 
@@ -126,13 +130,18 @@ fn local_rules(rules: Rules) -> Text {
     :one_case => "A day is credited to one case only, even if sentences are concurrent."
   }
 
+  credit_order = match rules.credit_order {
+    :first_to_last => "Cases are credited in order, from the first to the last."
+    :last_to_first => "Cases are credited in order, from the last to the first."
+  }
+
   hearing_day = if rules.credit_hearing_day {
     "The hearing date can earn credit, and sentences begin the day after."
   } else {
     "Sentences begin on the hearing date, so it earns no credit."
   }
 
-  "{partial_days} A transfer date is one day.\n{shared_credit}\n{hearing_day}\n"
+  "{partial_days} A transfer date is one day.\n{shared_credit}\n{credit_order}\n{hearing_day}\n"
 }
 
 // With no rows, there are no titles either.

@@ -31,3 +31,12 @@ test "a name or a reason can't add lines to the worksheet" {
 }
 
 expect term_text(Term { years: 1, months: 2, days: 1 }) == "1 year 2 months 1 day"
+
+test "a sooner end by the opposite order is flagged" {
+  entered = docket_of(
+    [sentenced("A", 30), sentenced("B", 5)],
+    [stay("2026-05-27", "", ["A", "B"])],
+    Rules { shared_credit: :one_case, credit_order: :last_to_first },
+  )
+  expect printed(entered).contains(each("sooner, on 2026-06-25.", "from the last to the first"))
+}

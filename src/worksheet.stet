@@ -13,6 +13,7 @@ pub data Worksheet {
   cases: List<CaseLine>,  // In the docket's order.
   days: List<DayLine>,    // Every date from the first booking to the hearing.
   unexplained_gaps: List<Gap>,
+  sooner_in_opposite_order: Date?,  // The final date by the other credit order, if it's earlier.
 }
 
 pub Worksheet is Json
@@ -53,18 +54,31 @@ pub fn prepare(entered: Docket) -> Worksheet fails docket.Problem {
 
   entered.check()
   calendar = custody.calendar(entered)
-  credits = assignment.assign(limits_of(entered, calendar))
-  days = List.filled_by(calendar.size, day => day_line(entered, calendar[day], credits, day))
+  credits = assignment.assign(limits_of(entered, calendar), entered.rules.credit_order)
   Worksheet {
     cases: case_lines(entered, credits),
-    days,
+    days: List.filled_by(calendar.size, day => day_line(entered, calendar[day], credits, day)),
     unexplained_gaps: gaps.unexplained(entered),
+    sooner_in_opposite_order: sooner_in_opposite_order(entered, credits),
   }
 }
 
 // The last date that any sentence runs to, or none if there are no sentences.
-pub fn Worksheet.final_date(self) -> Date? {
-  @cases.filter_map(line => line.ends).max_by(date => date)
+pub fn Worksheet.final_date(self) -> Date? { latest_end(@cases) }
+
+fn latest_end(lines: [CaseLine]) -> Date? {
+  lines.filter_map(line => line.ends).max_by(date => date)
+}
+
+// Credit on a short sentence that runs beside a longer one brings release no nearer, though the
+// same days might have on a sentence that follows. The judge should know when that has happened.
+fn sooner_in_opposite_order(entered: Docket, credits: Ledger) -> Date? {
+  proved require has_cases_of(credits.limits, entered)
+
+  ends = try latest_end(case_lines(entered, credits))
+  opposite = assignment.assign(credits.limits, entered.rules.credit_order.opposite())
+  would_end = try latest_end(case_lines(entered, opposite))
+  if would_end < ends { would_end } else { none }
 }
 
 spec fn lists_each_date_once(days: [DayLine], entered: Docket) -> Bool {

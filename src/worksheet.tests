@@ -64,3 +64,21 @@ test "with no custody, the whole term is left" {
 }
 
 expect prepare(docket_of([], [stay("2026-05-01", "", ["A"])])) fails :unknown_case(0, "A")
+
+test "the judge is told when the opposite order would end custody sooner" {
+  cases = [sentenced("A", 20), sentenced("long", 30), sentenced("B", 31, ["A", "long"])]
+  forward = prepare(both_held(cases))
+  expect forward.final_date() == date("2026-07-31")
+  expect forward.sooner_in_opposite_order == date("2026-07-11")
+
+  backward = prepare(both_held(cases, Rules { credit_order: :last_to_first }))
+  expect backward.final_date() == date("2026-07-11")
+  expect backward.sooner_in_opposite_order is none
+}
+
+test "the order doesn't change when a single chain ends" {
+  expect prepare(both_held([
+    sentenced("A", 15),
+    sentenced("B", 60, ["A"]),
+  ])).sooner_in_opposite_order is none
+}
