@@ -27,7 +27,8 @@ fn heading(entered: Docket, sheet: Worksheet) -> Text {
 
   var lines = "Defendant:  {printf.replace_control_chars(entered.defendant)}\n"
   lines.add("Hearing:    {entered.hearing}\n")
-  lines.add("In custody: {days(held)} ({credited} credited, {held - credited} not credited)\n")
+  lines.add("In custody: {days(held)} ({credited.with_commas()} credited, ")
+  lines.add("{(held - credited).with_commas()} not credited)\n")
   if sheet.final_date() is some(date) { lines.add("Final date: {date}\n") }
   lines
 }

@@ -1,0 +1,29 @@
+#!/bin/sh
+# Runs the built program on dockets far larger than a hearing would have.
+set -e
+
+# Twenty consecutive sentences of 365 days, after twenty years in custody. Each case's hold ends a
+# year before that of the case above it, so every sentence is covered only if days are traded.
+cases="" custody="" follows=""
+for n in $(seq 1 20); do
+  cases="$cases${cases:+,}{\"number\": \"CR-$n\","
+  cases="$cases\"sentence\": {\"term\": {\"days\": 365}, \"consecutive_to\": [$follows]}}"
+  custody="$custody${custody:+,}{\"jail\": \"County\", \"held_on\": [\"CR-$n\"],"
+  custody="$custody\"from\": \"2006-01-01\", \"to\": \"$((2026 - n))-12-31\"}"
+  follows="\"CR-$n\""
+done
+
+"$PROGRAM" - > out <<END
+{"defendant": "Pat Doe", "hearing": "2026-01-01", "cases": [$cases], "custody": [$custody]}
+END
+grep -Fx 'In custody: 7,305 days (7,300 credited, 5 not credited)' out
+grep -Fx 'Final date: 2026-01-01' out
+
+# The longest stay that the calendar has room for.
+cat > longest.json <<END
+{"defendant": "Pat Doe", "hearing": "9999-12-30",
+ "cases": [{"number": "A", "sentence": {"term": {"days": 1}}}],
+ "custody": [{"jail": "County", "from": "0000-01-01", "held_on": ["A"]}]}
+END
+"$PROGRAM" longest.json > out
+grep -Fx 'In custody: 3,652,424 days (1 credited, 3,652,423 not credited)' out
