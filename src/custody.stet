@@ -83,6 +83,13 @@ pub fn includes(span: Span, date: Date) -> Bool {
 }
 
 pub fn bar_on(date: Date, entered: Docket) -> Bar? {
+  // A date that's spent on a sentence, whether this hearing's or an older one, is never let
+  // through.
+  claim if result is none {
+    (date != entered.hearing or entered.rules.credit_hearing_day)
+      and every period in entered.excluded { date < period.from or period.to < date }
+  }
+
   claim if result is some(:hearing_day) {
     date == entered.hearing and not entered.rules.credit_hearing_day
   }
