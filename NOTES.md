@@ -10,6 +10,10 @@ SPEC.md is a short brief, so these were decided without the owner. A court shoul
   since SPEC.md makes no exception.
 - **Is the time from the last release to the hearing a gap?** Here it is, since a missing booking
   there would cost the defendant days.
+- **How long is a consecutive term of months or years?** Here it's measured on the calendar from where
+  it would begin with no credit. Measuring from where it really begins can differ by a few days.
+- **Should shared days go wherever they end custody soonest?** Here they follow the court's credit
+  order, and the judge gets a flag if the opposite order would end it sooner.
 - **Are good time, parole, suspended terms and life terms wanted?** They're left out.
 
 ## Rules that must always hold
@@ -19,3 +23,16 @@ SPEC.md is a short brief, so these were decided without the owner. A court shoul
 4. A case is credited only with days held on it, and never with more than its term.
 5. A sentence runs for its term less its credit, and starts as soon as those it follows have ended.
 6. Every date from the first booking up to the hearing is in custody, explained, or flagged.
+
+## Other rules
+- A case takes its earliest days first, and gives up its latest in a trade.
+- The partial-day rule looks at a date's custody in all jails and on all cases together. If the date
+  counts, it counts for every case that was held on during any of it.
+- Hours go by the wall clock, with no allowance for time zones or daylight saving.
+- Jails' names are compared without regard to case or outer spaces. Case numbers must match exactly.
+- A month from a date that the next month lacks runs up to that month's last day, so a month from
+  January 31 is 28 days in an ordinary year.
+- An end date is the last date served. A sentence that credit covers ends at the hearing, or when the
+  sentences that it follows do.
+- A stay with a date after the hearing is refused, and so is a term that reaches the end of 9999.
+- An excluded period also explains a gap. An explained gap takes no credit from a stay that it overlaps.
