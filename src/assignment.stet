@@ -12,8 +12,6 @@ pub fn assign(take limits: Limits, order: CreditOrder) -> Ledger {
 
   var credits = Ledger.new(limits)
   for turn in 0..credits.totals.size {
-    invariant credits.limits == old limits
-
     case = match order {
       :first_to_last => turn
       :last_to_first => credits.totals.size - 1 - turn
@@ -25,7 +23,6 @@ pub fn assign(take limits: Limits, order: CreditOrder) -> Ledger {
 
   // Where chains branch, a trade can open a day to a case whose turn has passed.
   for case in 0..credits.totals.size {
-    invariant credits.limits == old limits
     invariant every done in 0..case { is_settled(credits, done) }
 
     take_open_days(edit credits, case)
@@ -49,13 +46,8 @@ fn take_open_days(edit credits: Ledger, case: Size) {
   }
 
   for day in 0..credits.holders.size {
-    invariant credits.limits == old credits.limits
     invariant if credits.has_room(case) {
       every done in 0..day { credits.is_closed(case, done) }
-    }
-
-    invariant every other in 0..credits.totals.size {
-      if is_settled(old credits, other) { is_settled(credits, other) }
     }
 
     if credits.has_room(case) and credits.is_open(case, day) { credits.credit(case, day) }

@@ -59,6 +59,7 @@ fn follows_table(cases: [Case]) -> List<List<Bool>> {
 
   var rows = List<List<Bool>>()
   for later in 0..cases.size {
+    // A sentence only follows those above it, and their rows are already complete.
     invariant rows.size == later and tabulates_follows(rows, cases)
 
     direct = links(cases, later)

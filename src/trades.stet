@@ -12,8 +12,6 @@ pub fn trade_for(edit credits: Ledger, case: Size) {
   claim loses_no_credit(old credits, credits)
 
   while credits.has_room(case) {
-    invariant loses_no_credit(old credits, credits)
-
     var is_pinned = List.filled(credits.totals.size, false)
     if not win_a_day(edit credits, edit is_pinned, case) { return }
   }
@@ -38,8 +36,6 @@ fn win_a_day(edit credits: Ledger, edit is_pinned: [Bool], case: Size) -> Bool {
   // Asking for the latest day first leaves the rivals their earliest days, in unbroken runs.
   is_pinned[case] = true
   for day in reverse 0..credits.holders.size {
-    invariant loses_no_credit(old credits, credits)
-
     credits = after_trade(credits, edit is_pinned, case, day) else continue
     is_pinned[case] = false
     return true
@@ -94,7 +90,6 @@ fn take_from_rivals(edit credits: Ledger, case: Size, day: Size) {
   claim credits.limits == old credits.limits
 
   while credits.rival_on(case, day) is some(rival) {
-    invariant credits.limits == old credits.limits
     invariant credits.has_room(case) and credits.wants(case, day)
 
     credits.withdraw(rival, day)
