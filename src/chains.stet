@@ -16,6 +16,13 @@ pub spec fn are_rivals(cases: [Case], rule: SharedCredit, a: Int, b: Int) -> Boo
 }
 
 pub fn is_consecutive(later: Case, earlier: Case) -> Bool {
+  // The claims about chains and end dates call this too, so it needs a claim of its own.
+  claim if later.sentence is some(imposed) {
+    result == any number in imposed.consecutive_to { number == earlier.number }
+  } else {
+    not result
+  }
+
   later.sentence is some(sentence) and sentence.consecutive_to.has(earlier.number)
 }
 
