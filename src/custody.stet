@@ -28,7 +28,9 @@ pub fn calendar(entered: Docket) -> List<Day> {
     }
   }
 
-  claim every day in result { describes(day, entered) }
+  claim every day in result {
+    is_in_calendar(entered, day.date) and describes(day, entered)
+  }
 
   dates_to_hearing(entered).map(date => day_on(date, entered))
 }

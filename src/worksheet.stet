@@ -44,6 +44,7 @@ pub fn prepare(entered: Docket) -> Worksheet fails docket.Problem {
     every day in result.days { accounts_for(day, entered) }
   }
 
+  claim if succeeds { credits_only_the_past(result.days, entered) }
   claim if succeeds { adds_up(result.cases, result.days) }
   claim if succeeds { is_scheduled(result.cases, entered) }
   claim if succeeds {
@@ -81,12 +82,14 @@ fn sooner_in_opposite_order(entered: Docket, credits: Ledger) -> Date? {
   if would_end < ends { would_end } else { none }
 }
 
+// The dates are in order, and are just those from the first booking to the hearing.
 spec fn lists_each_date_once(days: [DayLine], entered: Docket) -> Bool {
   (every i, a in days {
     every j, b in days {
       if i < j { a.date < b.date }
     }
   })
+    and (every day in days { is_in_calendar(entered, day.date) })
     and every date: Date {
       if is_in_calendar(entered, date) {
         any day in days { day.date == date }
@@ -116,6 +119,16 @@ spec fn credits_no_chain_twice(day: DayLine, entered: Docket) -> Bool {
       if a != b and first is :credited and second is :credited {
         not follows(entered.cases, a, b) and entered.rules.shared_credit is :each_concurrent
       }
+    }
+  }
+}
+
+// A stay that's still open earns nothing from the date on which the sentences begin.
+spec fn credits_only_the_past(days: [DayLine], entered: Docket) -> Bool {
+  every day in days {
+    if day.outcomes.has(:credited) {
+      day.date < entered.hearing
+        or (day.date == entered.hearing and entered.rules.credit_hearing_day)
     }
   }
 }

@@ -56,6 +56,14 @@ test "each day that isn't credited has its reason" {
     == [:not_held, :not_credited(:barred(:hearing_day)), :not_credited(:no_sentence)]
 }
 
+test "a stay that's still open is listed up to the hearing, and no further" {
+  credit_hearing_day = each(false, true)
+  spans = [stay("2026-05-31", "", ["A"])]
+  sheet = prepare(docket_of([sentenced("A", 30)], spans, Rules { credit_hearing_day }))
+  expect sheet.days.map(day => day.date) == [date("2026-05-31"), date("2026-06-01")]
+  expect sheet.cases[0].credit == if credit_hearing_day { 2 } else { 1 }
+}
+
 test "with no custody, the whole term is left" {
   entered = docket_of([sentenced("A", 30), Case { number: "B" }], [])
   expect summary(entered) == ["A 0 2026-06-30", "B 0"]
