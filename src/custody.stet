@@ -47,8 +47,66 @@ pub spec fn was_held(entered: Docket, number: Text, date: Date) -> Bool {
   any span in entered.custody { touches(span, date) and span.held_on.has(number) }
 }
 
+// A date that's spent on a sentence, whether this hearing's or an older one, earns nothing.
+pub spec fn earns_credit(entered: Docket, date: Date) -> Bool {
+  (date != entered.hearing or entered.rules.credit_hearing_day)
+    and (every period in entered.excluded { date < period.from or period.to < date })
+    and is_day_served(entered, date)
+}
+
+pub spec fn is_barred(entered: Docket, date: Date, bar: Bar) -> Bool {
+  match bar {
+    :hearing_day => date == entered.hearing and not entered.rules.credit_hearing_day
+    :excluded(reason) => any period in entered.excluded {
+      period.from <= date <= period.to and period.reason == reason
+    }
+    :partial_day => not is_day_served(entered, date)
+  }
+}
+
+// The rules for partial days, in the words of README.md.
+pub spec fn is_day_served(entered: Docket, date: Date) -> Bool {
+  opaque
+
+  is_transfer_date(entered.custody, date) or match entered.rules.partial_days {
+    :any_part => any span in entered.custody { touches(span, date) }
+    :overnight => any span in entered.custody { touches(span, date) and span.to?.date != date }
+    :minimum_hours(hours) => minutes_in_custody(entered.custody, date) >= hours * 60
+  }
+}
+
+spec fn is_transfer_date(spans: [Span], date: Date) -> Bool {
+  any left in spans {
+    any reached in spans {
+      left.to?.date == date
+        and reached.from.date == date
+        and unicode.name_key(left.jail) != unicode.name_key(reached.jail)
+    }
+  }
+}
+
+spec fn minutes_in_custody(spans: [Span], date: Date) -> Int {
+  range_list(0, 24 * 60).count(minute => is_held_at(spans, date, minute))
+}
+
+// A stay has the minute of its booking, and not that of its release.
+spec fn is_held_at(spans: [Span], date: Date, minute: Int) -> Bool {
+  any span in spans {
+    has_come(span.from, date, minute)
+      and not (span.to is some(release) and has_come(release, date, minute))
+  }
+}
+
+spec fn has_come(written: stamp.Stamp, date: Date, minute: Int) -> Bool {
+  written.date < date or (written.date == date and (written.minute else 0) <= minute)
+}
+
 pub spec fn describes(day: Day, entered: Docket) -> Bool {
-  day.bar == bar_on(day.date, entered)
+  (if day.bar is some(bar) {
+    is_barred(entered, day.date, bar)
+  } else {
+    earns_credit(entered, day.date)
+  })
     and day.is_held_on.size == entered.cases.size
     and every at, case in entered.cases {
       day.is_held_on[at] == was_held(entered, case.number, day.date)
@@ -84,23 +142,9 @@ pub fn includes(span: Span, date: Date) -> Bool {
   span.from.date <= date <= (span.to?.date else date)
 }
 
-pub fn bar_on(date: Date, entered: Docket) -> Bar? {
-  // A date that's spent on a sentence, whether this hearing's or an older one, is never let
-  // through.
-  claim if result is none {
-    (date != entered.hearing or entered.rules.credit_hearing_day)
-      and every period in entered.excluded { date < period.from or period.to < date }
-  }
-
-  claim if result is some(:hearing_day) {
-    date == entered.hearing and not entered.rules.credit_hearing_day
-  }
-
-  claim if result is some(:excluded(reason)) {
-    any period in entered.excluded { period.from <= date <= period.to and period.reason == reason }
-  }
-
-  claim if result is some(:partial_day) { not counts_as_day(date, entered) }
+fn bar_on(date: Date, entered: Docket) -> Bar? {
+  claim (result is none) == earns_credit(entered, date)
+  claim if result is some(bar) { is_barred(entered, date, bar) }
 
   if date == entered.hearing and not entered.rules.credit_hearing_day { return :hearing_day }
   if entered.excluded.first_where(period => period.from <= date <= period.to) is some(period) {
@@ -111,6 +155,8 @@ pub fn bar_on(date: Date, entered: Docket) -> Bar? {
 }
 
 fn counts_as_day(date: Date, entered: Docket) -> Bool {
+  claim result == is_day_served(entered, date)
+
   // No local rule drops a date in the middle of a stay, or the date of a transfer.
   claim every span in entered.custody {
     if span.from.date < date and touches(span, date) and span.to?.date != date { result }
@@ -152,8 +198,13 @@ fn is_same_jail(a: Span, b: Span) -> Bool { unicode.name_key(a.jail) == unicode.
 
 // Two jails' records may overlap, so this counts the date's minutes and not the spans' lengths.
 fn minutes_held(spans: [Span], date: Date) -> Int {
+  proved require every span in spans { touches(span, date) }
+  claim result == minutes_in_custody(spans, date)
+
   var is_held = [false; minutes_per_day]
-  for span in spans {
+  for at, span in spans {
+    invariant every minute, held in is_held { held == is_held_at(spans[..at], date, minute) }
+
     first = if span.from.date < date { 0 } else { time_of(span.from) }
     end = if span.to is some(to) and to.date == date { time_of(to) } else { minutes_per_day }
     for minute in first..end { is_held[minute] = true }

@@ -17,6 +17,20 @@ test "each rule treats the first and last dates of a stay in its own way" {
   expect counted(spans, :minimum_hours(9)) == [2]
 }
 
+test "a stay of no length, or a release at midnight, counts only where any part of a date does" {
+  spans = [
+    stay("2026-05-01 09:00", "2026-05-01 09:00", ["A"]),
+    stay("2026-05-03 00:00", "2026-05-04 00:00", ["A"]),
+  ]
+  expect counted(spans, :any_part) == [1, 3, 4]
+  expect counted(spans, each(PartialDays.overnight, :minimum_hours(1), :minimum_hours(24))) == [3]
+}
+
+test "a date that's one minute short of the hours doesn't count" {
+  expect counted([stay("2026-05-01 16:01", "2026-05-02 07:59", ["A"])], :minimum_hours(8)) == []
+  expect counted([stay("2026-05-01 16:00", "2026-05-02 08:00", ["A"])], :minimum_hours(8)) == [1, 2]
+}
+
 test "a transfer is one day under every rule, however short the two stays" {
   spans = [
     stay("2026-05-02 20:00", "2026-05-02 21:00", ["A"]),

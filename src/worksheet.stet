@@ -3,7 +3,7 @@ import json { Json }
 import time { Date }
 import ./assignment
 import ./chains { are_rivals, follows }
-import ./custody { Bar, bar_on, is_in_calendar, was_held }
+import ./custody { Bar, earns_credit, is_barred, is_in_calendar, was_held }
 import ./docket { Docket }
 import ./gaps { Gap, is_flagged, needs_flag }
 import ./ledger { Ledger, Limits }
@@ -56,9 +56,18 @@ pub fn prepare(entered: Docket) -> Worksheet fails docket.Problem {
   entered.check()
   calendar = custody.calendar(entered)
   credits = assignment.assign(limits_of(entered, calendar), entered.rules.credit_order)
+  days = List.filled_by(calendar.size, day => day_line(entered, calendar[day], credits, day))
+
+  // Without this step, the proof of `adds_up` takes a long search.
+  prove every case, total in credits.totals {
+    total == days.count(day => day.outcomes.get(case) is some(:credited))
+  } by {
+    counts_agree(days, credits.holders, case)
+  }
+
   Worksheet {
     cases: case_lines(entered, credits),
-    days: List.filled_by(calendar.size, day => day_line(entered, calendar[day], credits, day)),
+    days,
     unexplained_gaps: gaps.unexplained(entered),
     sooner_in_opposite_order: sooner_in_opposite_order(entered, credits),
   }
@@ -103,9 +112,9 @@ spec fn accounts_for(day: DayLine, entered: Docket) -> Bool {
     (outcome is not :not_held) == was_held(entered, entered.cases[at].number, day.date)
       and match outcome {
         :not_held => true
-        :credited => bar_on(day.date, entered) is none
+        :credited => earns_credit(entered, day.date)
         :not_credited(:no_sentence) => entered.cases[at].sentence is none
-        :not_credited(:barred(bar)) => bar_on(day.date, entered) == bar
+        :not_credited(:barred(bar)) => is_barred(entered, day.date, bar)
         :not_credited(:term_covered) => true  // See `adds_up`.
         :not_credited(:credited_to(other)) => day.outcomes.get(other) is some(:credited)
           and are_rivals(entered.cases, entered.rules.shared_credit, at, other)
@@ -142,6 +151,16 @@ spec fn adds_up(lines: [CaseLine], days: [DayLine]) -> Bool {
         }
       }
   }
+}
+
+proof fn counts_agree(days: [DayLine], holders: [List<Size>], case: Size) {
+  require days.size == holders.size
+  require every at, day in days {
+    (day.outcomes.get(case) is some(:credited)) == holders[at].has(case)
+  }
+
+  claim days.count(day => day.outcomes.get(case) is some(:credited))
+    == holders.count(cases => cases.has(case))
 }
 
 spec fn is_scheduled(lines: [CaseLine], entered: Docket) -> Bool {
