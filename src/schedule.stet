@@ -1,4 +1,6 @@
 // Lays the sentences out in time.
+part proofs/schedule
+
 import time { Date }
 import ./chains { is_consecutive }
 import ./docket { Case, Docket, Problem, Term }
@@ -48,15 +50,19 @@ fn next_wait(cases: [Case], slots: [Slot]) -> Size {
 pub fn term_days(entered: Docket) -> List<Size> {
   claim if succeeds {
     result.size == entered.cases.size
-      and every at, days in result { is_length_of(days, entered.cases[at]) }
+      and every at, days in result { is_length_of(days, entered, at) }
   }
 
   var slots = List<Slot>()
   for at, case in entered.cases {
     invariant slots.size == at
-    invariant every done, slot in slots { is_length_of(slot.days, entered.cases[done]) }
+    invariant every done, slot in slots {
+      slot.wait == full_wait(entered, done, done) and is_length_of(slot.days, entered, done)
+    }
 
     wait = next_wait(entered.cases, slots)
+    proof full_wait_is_latest_end(entered, slots, at)
+    prove wait == full_wait(entered, at, at)
     days = measure(entered, case, wait) else fail Problem.past_the_calendar(case.number)
     slots.push(Slot { wait, days })
   }
@@ -64,18 +70,65 @@ pub fn term_days(entered: Docket) -> List<Size> {
   slots.map(slot => slot.days)
 }
 
-// This says nothing of a term that has months or years, which is left to tests.
-pub spec fn is_length_of(days: Int, case: Case) -> Bool {
-  sentence = case.sentence else return days == 0
-  sentence.term.years > 0 or sentence.term.months > 0 or days == sentence.term.days
+pub spec fn is_length_of(days: Int, entered: Docket, at: Int) -> Bool {
+  opaque
+
+  0 <= at < entered.cases.size
+    and days == length_from(entered.cases[at], first_day(entered) + full_wait(entered, at, at))
+    and is_plausible(days, entered.cases[at])
+}
+
+// Whatever the calendar does, a month is never less than 28 days or more than 31.
+spec fn is_plausible(days: Int, case: Case) -> Bool {
+  Term { years, months, days: extra } = case.sentence?.term else return days == 0
+  365 * years + 28 * months <= days - extra <= 366 * years + 31 * months
+}
+
+// The day number of the date on which the first sentences begin.
+spec fn first_day(entered: Docket) -> Int {
+  time.epoch_day(entered.hearing) + if entered.rules.credit_hearing_day { 1 } else { 0 }
+}
+
+// How long a sentence would wait for those of the first `above` cases, if nothing were credited.
+spec fn full_wait(entered: Docket, at: Int, above: Int) -> Int {
+  decreases above
+  claim result >= 0
+
+  if not (0 < above <= at < entered.cases.size) { return 0 }
+  link = above - 1
+  others = full_wait(entered, at, link)
+  if not is_consecutive(entered.cases[at], entered.cases[link]) { return others }
+  wait = full_wait(entered, link, link)
+  max(others, wait + (length_from(entered.cases[link], first_day(entered) + wait) else 0))
+}
+
+// A term has no length if its months run past the year 9999.
+spec fn length_from(case: Case, first: Int) -> Int? {
+  opaque
+
+  term = case.sentence?.term else return 0
+  (try months_after(time.date_of_epoch_day(first), term.years * 12 + term.months))
+    - first
+    + term.days
+}
+
+// The day number of the same day in a later month, or of its last day if it's too short.
+spec fn months_after(begins: Date, count: Int) -> Int? {
+  months = begins.month - 1 + count
+  year = begins.year + months / 12
+  if count < 0 or year > 9999 { return none }
+  month = months % 12 + 1
+  time.epoch_day(Date { year, month, day: min(begins.day, time.month_length(year, month)) })
 }
 
 // Returns none if the term runs off the end of the calendar.
 fn measure(entered: Docket, case: Case, wait: Size) -> Size? {
-  claim if result is some(days) { is_length_of(days, case) }
+  claim if result is some(days) { days == length_from(case, first_day(entered) + wait) }
+  claim if result is some(days) { is_plausible(days, case) }
 
   term: Term = case.sentence?.term else return 0
   begins = try date_at(entered, wait)
+  proof months_are_plausible(begins, term.years, term.months)
   after_months = try begins.plus_months(term.years * 12 + term.months)
   time.days_between(begins, try after_months.plus_days(term.days))
 }

@@ -12,6 +12,9 @@ test "months and years go by the calendar" {
   expect days_in(Term { years: 1 }, "2028-02-29") == 365
   expect days_in(Term { months: 1 }, "2026-01-31") == 28
   expect days_in(Term { months: 11, days: 29 }, "2026-01-01") == 363
+  expect days_in(Term { months: 1, days: 1 }, "2026-01-31") == 29
+  expect days_in(Term { years: 1, months: 1 }, "2028-02-29") == 394
+  expect days_in(Term { months: 14 }, "2098-12-31") == 424
 }
 
 test "a consecutive term is measured from where it would begin" {

@@ -166,7 +166,7 @@ proof fn counts_agree(days: [DayLine], holders: [List<Size>], case: Size) {
 spec fn is_scheduled(lines: [CaseLine], entered: Docket) -> Bool {
   lines.size == entered.cases.size and every at, line in lines {
     line.number == entered.cases[at].number
-      and schedule.is_length_of(line.term_days, entered.cases[at])
+      and schedule.is_length_of(line.term_days, entered, at)
       and line.credit + line.slot.days == line.term_days
       and schedule.is_in_turn(lines.map(other => other.slot), entered.cases, at)
       and if line.ends is some(date) {
@@ -179,7 +179,7 @@ spec fn is_scheduled(lines: [CaseLine], entered: Docket) -> Bool {
 
 spec fn has_cases_of(limits: Limits, entered: Docket) -> Bool {
   limits.terms.size == entered.cases.size and every a in 0..entered.cases.size {
-    schedule.is_length_of(limits.terms[a], entered.cases[a]) and every b in 0..entered.cases.size {
+    schedule.is_length_of(limits.terms[a], entered, a) and every b in 0..entered.cases.size {
       limits.is_rival[a][b] == are_rivals(entered.cases, entered.rules.shared_credit, a, b)
     }
   }

@@ -27,6 +27,15 @@ test "consecutive sentences get the days once between them" {
     == ["A 15 2026-06-01", "B 5 2026-07-25"]
 }
 
+test "credit doesn't change how long a consecutive month is" {
+  month = docket.Sentence { term: docket.Term { months: 1 }, consecutive_to: ["A"] }
+  sheet = prepare(both_held([sentenced("A", 30), Case { number: "B", sentence: month }]))
+
+  // It begins in June, but would have begun in July.
+  expect sheet.cases[1].begins == date("2026-06-11")
+  expect sheet.cases[1].term_days == 31
+}
+
 test "a transfer from one case's jail to another's is one day along a chain" {
   spans = [
     stay("2026-05-01", "2026-05-03", ["A"], jail: "City"),
