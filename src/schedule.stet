@@ -140,8 +140,15 @@ fn date_at(entered: Docket, offset: Int) -> Date? {
 
 // The first date still to be served, or none if credit covers the whole term.
 pub fn first_date(entered: Docket, slot: Slot) -> Date? {
+  claim is_first_date(result, entered, slot)
+
   if slot.days == 0 { return none }
   date_at(entered, slot.wait) else panic("credit never makes a measured sentence begin later")
+}
+
+pub spec fn is_first_date(begins: Date?, entered: Docket, slot: Slot) -> Bool {
+  date = begins else return slot.days == 0
+  slot.days > 0 and time.epoch_day(date) == first_day(entered) + slot.wait
 }
 
 // The last date to be served. A sentence never ends before the hearing that imposes it.

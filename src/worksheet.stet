@@ -1,4 +1,6 @@
 // The library's entry point. `prepare` turns a docket into the worksheet for the hearing.
+part proofs/worksheet
+
 import json { Json }
 import time { Date }
 import ./assignment
@@ -48,6 +50,14 @@ pub fn prepare(entered: Docket) -> Worksheet fails docket.Problem {
   claim if succeeds { adds_up(result.cases, result.days) }
   claim if succeeds { is_scheduled(result.cases, entered) }
   claim if succeeds {
+    serves_in_turn(result.cases, entered) and every line in result.cases { serves_the_term(line) }
+  }
+
+  claim if succeeds and result.sooner_in_opposite_order is some(sooner) {
+    any line in result.cases { line.ends is some(ends) and sooner < ends }
+  }
+
+  claim if succeeds {
     every date: Date {
       is_flagged(result.unexplained_gaps, date) == needs_flag(entered, date)
     }
@@ -65,28 +75,46 @@ pub fn prepare(entered: Docket) -> Worksheet fails docket.Problem {
     counts_agree(days, credits.holders, case)
   }
 
+  cases = case_lines(entered, credits)
+  proof dates_agree(cases, entered)
   Worksheet {
-    cases: case_lines(entered, credits),
+    cases,
     days,
     unexplained_gaps: gaps.unexplained(entered),
-    sooner_in_opposite_order: sooner_in_opposite_order(entered, credits),
+    sooner_in_opposite_order: sooner_in_opposite_order(entered, credits.limits, cases),
   }
 }
 
 // The last date that any sentence runs to, or none if there are no sentences.
-pub fn Worksheet.final_date(self) -> Date? { latest_end(@cases) }
+pub fn Worksheet.final_date(self) -> Date? {
+  claim is_latest_end(result, @cases)
+
+  latest_end(@cases)
+}
+
+spec fn is_latest_end(latest: Date?, lines: [CaseLine]) -> Bool {
+  date = latest else return every line in lines { line.ends is none }
+  (any line in lines { line.ends == date }) and every line in lines {
+    if line.ends is some(ends) { ends <= date }
+  }
+}
 
 fn latest_end(lines: [CaseLine]) -> Date? {
+  claim is_latest_end(result, lines)
+
   lines.filter_map(line => line.ends).max_by(date => date)
 }
 
 // Credit on a short sentence that runs beside a longer one brings release no nearer, though the
 // same days might have on a sentence that follows. The judge should know when that has happened.
-fn sooner_in_opposite_order(entered: Docket, credits: Ledger) -> Date? {
-  proved require has_cases_of(credits.limits, entered)
+fn sooner_in_opposite_order(entered: Docket, limits: Limits, lines: [CaseLine]) -> Date? {
+  proved require limits.is_sound() and has_cases_of(limits, entered)
+  claim if result is some(sooner) {
+    any line in lines { line.ends is some(ends) and sooner < ends }
+  }
 
-  ends = try latest_end(case_lines(entered, credits))
-  opposite = assignment.assign(credits.limits, entered.rules.credit_order.opposite())
+  ends = try latest_end(lines)
+  opposite = assignment.assign(limits, entered.rules.credit_order.opposite())
   would_end = try latest_end(case_lines(entered, opposite))
   if would_end < ends { would_end } else { none }
 }
@@ -153,27 +181,34 @@ spec fn adds_up(lines: [CaseLine], days: [DayLine]) -> Bool {
   }
 }
 
-proof fn counts_agree(days: [DayLine], holders: [List<Size>], case: Size) {
-  require days.size == holders.size
-  require every at, day in days {
-    (day.outcomes.get(case) is some(:credited)) == holders[at].has(case)
-  }
-
-  claim days.count(day => day.outcomes.get(case) is some(:credited))
-    == holders.count(cases => cases.has(case))
-}
-
 spec fn is_scheduled(lines: [CaseLine], entered: Docket) -> Bool {
   lines.size == entered.cases.size and every at, line in lines {
     line.number == entered.cases[at].number
       and schedule.is_length_of(line.term_days, entered, at)
       and line.credit + line.slot.days == line.term_days
       and schedule.is_in_turn(lines.map(other => other.slot), entered.cases, at)
-      and if line.ends is some(date) {
-        schedule.is_last_date(date, entered, line.slot)
-      } else {
-        entered.cases[at].sentence is none
+      and schedule.is_first_date(line.begins, entered, line.slot)
+      and (line.ends is none) == (entered.cases[at].sentence is none)
+      and if line.ends is some(date) { schedule.is_last_date(date, entered, line.slot) }
+  }
+}
+
+// Read from its dates alone, nobody serves a day more or less than the term that was imposed.
+spec fn serves_the_term(line: CaseLine) -> Bool {
+  begins = line.begins else return line.credit == line.term_days
+  line.ends is some(ends) and line.credit + time.days_between(begins, ends) + 1 == line.term_days
+}
+
+// No date is served on two sentences of which one is consecutive to the other.
+spec fn serves_in_turn(lines: [CaseLine], entered: Docket) -> Bool {
+  every later, second in lines {
+    every earlier, first in lines {
+      if follows(entered.cases, later, earlier)
+          and first.begins is not none
+          and second.begins is some(begins) {
+        first.ends is some(ends) and ends < begins
       }
+    }
   }
 }
 

@@ -27,6 +27,23 @@ test "consecutive sentences get the days once between them" {
     == ["A 15 2026-06-01", "B 5 2026-07-25"]
 }
 
+test "the final date is the latest end, wherever its case is in the docket" {
+  cases = [
+    sentenced("A", 25),
+    sentenced("B", 20, ["A"]),
+    sentenced("C", 40, ["B"]),
+    sentenced("D", 3),
+    Case { number: "E" },
+  ]
+  sheet = prepare(docket_of(cases, [stay("2026-05-12", "", ["B"])]))
+
+  // B is served by its credit, so C begins as soon as A ends.
+  expect sheet.cases.map(line => line.begins)
+    == [date("2026-06-01"), none, date("2026-06-26"), date("2026-06-01"), none]
+  expect sheet.cases[1].ends == date("2026-06-25")
+  expect sheet.final_date() == date("2026-08-04")
+}
+
 test "credit doesn't change how long a consecutive month is" {
   month = docket.Sentence { term: docket.Term { months: 1 }, consecutive_to: ["A"] }
   sheet = prepare(both_held([sentenced("A", 30), Case { number: "B", sentence: month }]))

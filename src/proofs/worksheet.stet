@@ -1,0 +1,45 @@
+// Lemmas for the claims on `prepare`.
+part of worksheet
+
+proof fn counts_agree(days: [DayLine], holders: [List<Size>], case: Size) {
+  require days.size == holders.size
+  require every at, day in days {
+    (day.outcomes.get(case) is some(:credited)) == holders[at].has(case)
+  }
+
+  claim days.count(day => day.outcomes.get(case) is some(:credited))
+    == holders.count(cases => cases.has(case))
+}
+
+proof fn dates_agree(lines: [CaseLine], entered: Docket) {
+  require is_scheduled(lines, entered)
+  claim every line in lines { serves_the_term(line) }
+  claim serves_in_turn(lines, entered)
+
+  prove every later, second in lines {
+    every earlier, first in lines {
+      if follows(entered.cases, later, earlier) {
+        first.slot.wait + first.slot.days <= second.slot.wait
+      }
+    }
+  } by {
+    waits_for_chain(lines.map(line => line.slot), entered.cases, later, earlier)
+  }
+}
+
+proof fn waits_for_chain(slots: [Slot], cases: [docket.Case], later: Int, earlier: Int) {
+  require slots.size == cases.size,
+    every at in 0..slots.size { schedule.is_in_turn(slots, cases, at) }
+  decreases later
+  claim if follows(cases, later, earlier) {
+    slots[earlier].wait + slots[earlier].days <= slots[later].wait
+  }
+
+  prove every link in 0..later {
+    if follows(cases, link, earlier) {
+      slots[earlier].wait + slots[earlier].days <= slots[link].wait
+    }
+  } by {
+    waits_for_chain(slots, cases, link, earlier)
+  }
+}
