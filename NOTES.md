@@ -23,6 +23,7 @@ SPEC.md is a short brief, so these were decided without the owner. A court shoul
 4. A case is credited only with days held on it, and never with more than its term.
 5. A sentence runs for its term less its credit, and starts as soon as those it follows have ended.
 6. Every date from the first booking up to the hearing is in custody, explained, or flagged.
+7. A case that's short of its term loses a day only to a case that's ahead of it in the court's order.
 
 ## Other rules
 - A case takes its earliest days first, and gives up its latest in a trade.

@@ -8,48 +8,74 @@ import ./trades
 pub fn assign(take limits: Limits, order: CreditOrder) -> Ledger {
   proved require limits.is_sound()
   claim result.limits == limits
-  claim every case in 0..result.totals.size { is_settled(result, case) }
+  claim every case in 0..result.totals.size { is_settled(result, case, order) }
 
   var credits = Ledger.new(limits)
-  for turn in 0..credits.totals.size {
-    case = match order {
-      :first_to_last => turn
-      :last_to_first => credits.totals.size - 1 - turn
-    }
-
-    take_open_days(edit credits, case)
+  count = credits.totals.size
+  for turn in 0..count {
+    case = case_on_turn(turn, count, order)
+    take_due_days(edit credits, case, order)
     trades.trade_for(edit credits, case)
   }
 
-  // Where chains branch, a trade can open a day to a case whose turn has passed.
-  for case in 0..credits.totals.size {
-    invariant every done in 0..case { is_settled(credits, done) }
+  // Where chains branch, a trade can free a day that a case was refused on its turn. It's still
+  // that case's due, even if one that's behind it has taken the day since.
+  for turn in 0..count {
+    invariant credits.limits == old limits
+    invariant every done in 0..count {
+      if order.puts_before(done, case_on_turn(turn, count, order)) {
+        is_settled(credits, done, order)
+      }
+    }
 
-    take_open_days(edit credits, case)
+    take_due_days(edit credits, case_on_turn(turn, count, order), order)
   }
 
   credits
 }
 
-// No day is left that the case could simply be given.
-pub spec fn is_settled(credits: Ledger, case: Size) -> Bool {
-  credits.totals[case] == credits.limits.terms[case]
-    or every day in 0..credits.holders.size { credits.is_closed(case, day) }
+fn case_on_turn(turn: Int, count: Size, order: CreditOrder) -> Int {
+  match order {
+    :first_to_last => turn
+    :last_to_first => count - 1 - turn
+  }
 }
 
-fn take_open_days(edit credits: Ledger, case: Size) {
+// The case's term is covered, or no day is left that it's due.
+pub spec fn is_settled(credits: Ledger, case: Size, order: CreditOrder) -> Bool {
+  credits.totals[case] == credits.limits.terms[case]
+    or every day in 0..credits.holders.size { not is_due(credits, case, day, order) }
+}
+
+// A case is due any day that it's eligible for, unless a rival that's ahead of it has that day.
+spec fn is_due(credits: Ledger, case: Size, day: Size, order: CreditOrder) -> Bool {
+  credits.limits.is_eligible[day][case] and every holder in credits.holders[day] {
+    holder != case
+      and not (credits.limits.is_rival[case][holder] and order.puts_before(holder, case))
+  }
+}
+
+fn take_due_days(edit credits: Ledger, case: Size, order: CreditOrder) {
   proved require case < credits.totals.size
   claim credits.limits == old credits.limits
-  claim is_settled(credits, case)
+  claim is_settled(credits, case, order)
   claim every other in 0..credits.totals.size {
-    if is_settled(old credits, other) { is_settled(credits, other) }
+    if order.puts_before(other, case) { trades.keeps_its_days(old credits, credits, other) }
   }
 
   for day in 0..credits.holders.size {
+    invariant credits.limits == old credits.limits
     invariant if credits.has_room(case) {
-      every done in 0..day { credits.is_closed(case, done) }
+      every done in 0..day { not is_due(credits, case, done, order) }
     }
 
-    if credits.has_room(case) and credits.is_open(case, day) { credits.credit(case, day) }
+    invariant every other in 0..credits.totals.size {
+      if order.puts_before(other, case) { trades.keeps_its_days(old credits, credits, other) }
+    }
+
+    if not credits.has_room(case) { return }
+    if credits.wants(case, day) and credits.rival_ahead_on(case, day, order) is none {
+      trades.take_from_rivals(edit credits, case, day)
+    }
   }
 }

@@ -1,4 +1,4 @@
-const letters = "ABCD"
+const letters = "ABCDE"
 
 // Each day, and each group of rivals, is written as the letters of its cases.
 fn limits_of(terms: [Size], rivals: [Str], days: [Str]) -> Limits {
@@ -11,8 +11,13 @@ fn limits_of(terms: [Size], rivals: [Str], days: [Str]) -> Limits {
   }
 }
 
-fn assigned(terms: [Size], rivals: [Str], days: [Str]) -> List<Text> {
-  credits = assign(limits_of(terms, rivals, days), :first_to_last)
+fn assigned(
+  terms: [Size],
+  rivals: [Str],
+  days: [Str],
+  order: CreditOrder = :first_to_last,
+) -> List<Text> {
+  credits = assign(limits_of(terms, rivals, days), order)
   credits.holders.map(cases => cases.sorted().map(case => "{Char(letters[case])}").join(""))
 }
 
@@ -47,6 +52,16 @@ test "a sentence moves so that the two that follow it can share a day" {
 
 test "nobody moves if that wins nothing" {
   expect assigned([1, 1, 1], ["AC", "BC"], ["ABC", "A"]) == ["AB", ""]
+}
+
+test "a day that a trade frees goes to the case that's ahead in the court's order" {
+  // Moving E frees the first day for C, though B and A would take it too.
+  expect assigned([3, 1, 1, 3, 2], ["ACE", "BCE", "DE"], ["ABCDE", "CE", "DE"], :last_to_first)
+    == ["CD", "E", "E"]
+
+  // D and E both want the second day.
+  expect assigned([2, 1, 1, 2, 1], ["ADE", "BCDE"], ["BD", "ADE", "ACD", "ABC"])
+    == ["D", "D", "AC", "AB"]
 }
 
 type SmallTerm = Size where it <= 4

@@ -60,6 +60,14 @@ pub table CreditOrder.opposite(self) -> CreditOrder {
   :last_to_first => :first_to_last
 }
 
+// Whether the case at position `a` in the docket has its turn before the one at `b`.
+pub fn CreditOrder.puts_before(self, a: Int, b: Int) -> Bool {
+  match self {
+    :first_to_last => a < b
+    :last_to_first => a > b
+  }
+}
+
 // Why no worksheet can be made. A span is given by its position in `custody`.
 pub type Problem =
   | repeated_case(Text)

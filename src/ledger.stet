@@ -1,6 +1,8 @@
 // Records which cases each day is credited to. Cases and days are known by their positions.
 // The rules of credit are claims on the Ledger, so they hold however the days are chosen.
 
+import ./docket { CreditOrder }
+
 // What an assignment of days has to respect.
 pub data Limits {
   terms: List<Size>,              // In days, by case. It's 0 for a case with no sentence.
@@ -61,6 +63,13 @@ pub fn Ledger.rival_on(self, case: Size, day: Size) -> Size? {
   @holders[day].first_where(holder => @limits.is_rival[case][holder])
 }
 
+// The same, for a rival that comes before `case` in the court's order.
+pub fn Ledger.rival_ahead_on(self, case: Size, day: Size, order: CreditOrder) -> Size? {
+  @holders[day].first_where(
+    holder => @limits.is_rival[case][holder] and order.puts_before(holder, case)
+  )
+}
+
 pub spec fn Ledger.is_closed(self, case: Size, day: Size) -> Bool {
   not @limits.is_eligible[day][case]
     or any holder in @holders[day] { holder == case or @limits.is_rival[case][holder] }
@@ -88,6 +97,8 @@ pub fn Ledger.credit(edit self, case: Size, day: Size) {
 pub fn Ledger.withdraw(edit self, case: Size, day: Size) {
   proved require day < @holders.size and @holders[day].has(case)
   claim @limits == old @limits
+  claim @holders
+    == (old @holders).with_item_at(day, (old @holders)[day].filter(holder => holder != case))
   claim every other, total in @totals {
     total == (old @totals)[other] - if other == case { 1 } else { 0 }
   }

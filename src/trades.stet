@@ -84,16 +84,35 @@ fn after_trade(credits: Ledger, edit is_pinned: [Bool], case: Size, day: Size) -
   traded
 }
 
-fn take_from_rivals(edit credits: Ledger, case: Size, day: Size) {
+pub fn take_from_rivals(edit credits: Ledger, case: Size, day: Size) {
   proved require case < credits.totals.size and day < credits.holders.size
   proved require credits.has_room(case) and credits.wants(case, day)
   claim credits.limits == old credits.limits
+  claim credits.holders[day].has(case)
+  claim every other in 0..credits.totals.size {
+    if other != case
+        and not (credits.limits.is_rival[case][other] and (old credits).holders[day].has(other)) {
+      keeps_its_days(old credits, credits, other)
+    }
+  }
 
   while credits.rival_on(case, day) is some(rival) {
     invariant credits.has_room(case) and credits.wants(case, day)
+    invariant credits.limits == old credits.limits
+    invariant every holder in credits.holders[day] { (old credits).holders[day].has(holder) }
+    invariant every other in 0..credits.totals.size {
+      if not (credits.limits.is_rival[case][other] and (old credits).holders[day].has(other)) {
+        keeps_its_days(old credits, credits, other)
+      }
+    }
 
     credits.withdraw(rival, day)
   }
 
   credits.credit(case, day)
+}
+
+pub spec fn keeps_its_days(before: Ledger, after: Ledger, case: Size) -> Bool {
+  after.totals[case] == before.totals[case]
+    and every day, cases in before.holders { after.holders[day].has(case) == cases.has(case) }
 }

@@ -134,7 +134,8 @@ spec fn lists_each_date_once(days: [DayLine], entered: Docket) -> Bool {
     }
 }
 
-// Every case has an outcome on this day, and it's true.
+// Every case has an outcome on this day, and it's true. A case that's short of its term loses a day
+// only to a rival that's ahead of it in the court's order.
 spec fn accounts_for(day: DayLine, entered: Docket) -> Bool {
   day.outcomes.size == entered.cases.size and every at, outcome in day.outcomes {
     (outcome is not :not_held) == was_held(entered, entered.cases[at].number, day.date)
@@ -146,6 +147,7 @@ spec fn accounts_for(day: DayLine, entered: Docket) -> Bool {
         :not_credited(:term_covered) => true  // See `adds_up`.
         :not_credited(:credited_to(other)) => day.outcomes.get(other) is some(:credited)
           and are_rivals(entered.cases, entered.rules.shared_credit, at, other)
+          and if entered.rules.credit_order is :first_to_last { other < at } else { other > at }
       }
   }
 }
@@ -268,7 +270,10 @@ fn case_lines(entered: Docket, credits: Ledger) -> List<CaseLine> {
 fn day_line(entered: Docket, held: custody.Day, credits: Ledger, day: Size) -> DayLine {
   proved require custody.describes(held, entered) and has_cases_of(credits.limits, entered)
   proved require day < credits.holders.size and has_day(credits.limits, day, held)
-  proved require every case in 0..entered.cases.size { assignment.is_settled(credits, case) }
+  proved require every case in 0..entered.cases.size {
+    assignment.is_settled(credits, case, entered.rules.credit_order)
+  }
+
   claim result.date == held.date
   claim every case, outcome in result.outcomes {
     (outcome is :credited) == credits.holders[day].has(case)
@@ -297,7 +302,8 @@ fn outcome_of(
   if not held.is_held_on[case] { return :not_held }
   if entered.cases[case].sentence is none { return :not_credited(:no_sentence) }
   if held.bar is some(bar) { return :not_credited(:barred(bar)) }
-  if credits.has_room(case) and credits.rival_on(case, day) is some(rival) {
+  order = entered.rules.credit_order
+  if credits.has_room(case) and credits.rival_ahead_on(case, day, order) is some(rival) {
     return :not_credited(:credited_to(rival))
   }
 

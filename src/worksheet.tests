@@ -110,6 +110,26 @@ test "the judge is told when the opposite order would end custody sooner" {
   expect backward.sooner_in_opposite_order is none
 }
 
+test "where chains branch, a case doesn't lose a day to those that are behind it in the order" {
+  cases = [
+    sentenced("A", 3),
+    sentenced("B", 1),
+    sentenced("C", 1, ["A", "B"]),
+    sentenced("D", 3),
+    sentenced("E", 2, ["C", "D"]),
+  ]
+  spans = [
+    stay("2026-05-01", "2026-05-01", ["A", "B", "C", "D", "E"]),
+    stay("2026-05-02", "2026-05-02", ["C", "E"]),
+    stay("2026-05-03", "2026-05-03", ["D", "E"]),
+  ]
+  sheet = prepare(docket_of(cases, spans, Rules { credit_order: :last_to_first }))
+
+  // D's trade moves E off the first day. C comes before B and A, so it has that day.
+  expect sheet.cases.map(line => line.credit) == [0, 0, 1, 1, 2]
+  expect sheet.days[0].outcomes[each(0, 1)] == :not_credited(:credited_to(2))
+}
+
 test "the order doesn't change when a single chain ends" {
   expect prepare(both_held([
     sentenced("A", 15),
