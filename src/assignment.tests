@@ -1,3 +1,7 @@
+import random
+import ./chains
+import ./samples
+
 const letters = "ABCDE"
 
 // Each day, and each group of rivals, is written as the letters of its cases.
@@ -66,8 +70,9 @@ test "a day that a trade frees goes to the case that's ahead in the court's orde
 
 type SmallTerm = Size where it <= 4
 
-// Tries every way to share out the days, and returns the totals that most favor earlier cases.
-fn best_totals(limits: Limits) -> List<Size> {
+// Tries every way to share out the days, and returns the totals that most favor the cases that come
+// first. They're listed in the court's order.
+fn best_totals(limits: Limits, order: CreditOrder) -> List<Size> {
   cases = List.filled_by(limits.terms.size, case => case)
   var reachable = Set.of([List.filled(cases.size, Size(0))])
   for is_eligible in limits.is_eligible {
@@ -82,7 +87,16 @@ fn best_totals(limits: Limits) -> List<Size> {
     }
   }
 
-  reachable.keys().sorted().last() else panic("crediting nothing is always possible")
+  reachable.keys().map(totals => in_order(totals, order)).sorted().last()
+    else panic("crediting nothing is always possible")
+}
+
+fn in_order<T: Copy>(by_case: [T], order: CreditOrder) -> List<T> {
+  if order is :first_to_last { copy by_case } else { by_case.reversed() }
+}
+
+fn totals_of(limits: Limits, order: CreditOrder) -> List<Size> {
+  in_order(assign(limits, order).totals, order)
 }
 
 test "along a single chain, no other assignment does better" (
@@ -90,5 +104,87 @@ test "along a single chain, no other assignment does better" (
   days: [[Bool; 4]; 8],
 ) {
   limits = Limits { ..limits_of(terms, ["ABCD"], []), is_eligible: days.map(day => copy day[..]) }
-  expect assign(limits, :first_to_last).totals == best_totals(limits)
+  for order in CreditOrder.all {
+    expect totals_of(limits, order) == best_totals(limits, order)
+  }
+}
+
+// Five sentences and a few days that most of them want. Each sentence follows a third of those
+// above it, so the chains nearly always branch.
+fn drawn_limits(edit rng: random.Rng) -> Limits {
+  var cases = List<docket.Case>()
+  for letter in letters.bytes {
+    followed = cases.filter(_ => rng.below(3) == 0)
+    cases.push(samples.sentenced("{Char(letter)}", 1, followed.map(case => case.number[..])))
+  }
+
+  Limits {
+    terms: cases.map(_ => Size(rng.between(1, 3))),
+    is_eligible: List.filled_by(rng.between(1, 6), _ => cases.map(_ => rng.below(3) > 0)),
+    is_rival: chains.rival_table(cases, :each_concurrent),
+  }
+}
+
+test "along chains that run side by side, no other assignment does better" (
+  seed: u64,
+  order: CreditOrder,
+) {
+  var rng = random.new(seed)
+  var limits = drawn_limits(edit rng)
+  chain_of = limits.terms.map(_ => rng.below(2))
+  for a, edit row in limits.is_rival {
+    row = List.filled_by(row.size, b => a != b and chain_of[a] == chain_of[b])
+  }
+
+  expect totals_of(limits, order) == best_totals(limits, order)
+}
+
+// Whether one of these cases is the rival of two others that can share a day.
+fn branches(limits: Limits, cases: [Size]) -> Bool {
+  cases.any(case => {
+    rivals = cases.filter(other => limits.is_rival[case][other])
+    rivals.any(a => rivals.any(b => a != b and not limits.is_rival[a][b]))
+  })
+}
+
+test "the cases that have their turns before any chain branches get the best totals" (
+  seed: u64,
+  order: CreditOrder,
+) {
+  var rng = random.new(seed)
+  limits = drawn_limits(edit rng)
+  var ahead = in_order(List.filled_by(limits.terms.size, case => Size(case)), order)
+  while branches(limits, ahead) { _ = ahead.pop() }
+  expect totals_of(limits, order)[..ahead.size] == best_totals(limits, order)[..ahead.size]
+}
+
+test "a case loses a day to one behind it only if a case that's further ahead gains" (
+  seed: u64,
+  order: CreditOrder,
+) {
+  var rng = random.new(seed)
+  limits = drawn_limits(edit rng)
+  totals = totals_of(limits, order)
+
+  // Drop the sentences from the back of the order, one by one.
+  var fewer = copy limits
+  for kept in reverse 1..limits.terms.size {
+    fewer.terms[if order is :first_to_last { kept } else { limits.terms.size - 1 - kept }] = 0
+    expect totals[..kept] >= totals_of(fewer, order)[..kept]
+  }
+}
+
+// The count of misses isn't a rule. It's here so that a change that weakens the search gets
+// noticed.
+test "where chains branch, the search seldom misses the best totals" {
+  order = each(CreditOrder.all)
+  var rng = random.new(1), tried = 0, misses = 0
+  while tried < 500 {
+    limits = drawn_limits(edit rng)
+    if not branches(limits, [0, 1, 2, 3, 4]) { continue }
+    tried += 1
+    if totals_of(limits, order) != best_totals(limits, order) { misses += 1 }
+  }
+
+  expect misses == 4
 }
