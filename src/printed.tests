@@ -1,0 +1,179 @@
+// Reads the printed worksheet of a drawn docket back, and compares it with the one that was
+// prepared. Nothing here uses the report's own helpers or wording.
+import json
+import time { Date }
+import ./docket { Docket, Term }
+import ./report
+import ./samples { date, drawn_docket }
+import ./worksheet { DayLine, Outcome, Worksheet, prepare }
+
+// The lines under a title, or no lines if the section says that it has none.
+fn section(entered: Docket, title: Str) -> List<Text> {
+  page = report.text(entered, prepare(entered))
+  [found] = page.split_text("\n\n").filter(part => part.starts_with("{title}\n")) else {
+    panic("each section is printed once")
+  }
+
+  lines = found.lines()[1..].map(line => "{line}")
+  expect not lines.is_empty()
+  if lines == ["None."] { [] } else { lines }
+}
+
+// The cells that aren't blank, in each row below the titles.
+fn table_rows(entered: Docket, title: Str, columns: [Text]) -> List<List<Text>> {
+  rows = section(entered, title).map(line => {
+    line.split_text("  ").filter(cell => not cell.is_blank()).map(cell => "{cell.trim()}")
+  })
+
+  if rows.is_empty() { return [] }
+  expect rows[0] == columns
+  copy rows[1..]
+}
+
+fn counted(count: Int, unit: Str) -> Text {
+  if count == 1 { "1 {unit}" } else { "{count.with_commas()} {unit}s" }
+}
+
+fn stretch(from: Date, to: Date) -> Text {
+  "{from} to {to} ({counted(from.through(to).size, "day")})"
+}
+
+test "the heading counts the dates in custody, and gives the latest end date" (seed: u64) {
+  entered = drawn_docket(seed)
+  sheet = prepare(entered)
+  held = sheet.days.count(day => {
+    entered.custody.any(span => span.from.date <= day.date <= (span.to?.date else entered.hearing))
+  })
+
+  credited = sheet.days.count(day => day.outcomes.count(outcome => outcome is :credited) > 0)
+  split = "{credited.with_commas()} credited, {(held - credited).with_commas()} not credited"
+  var lines: List<Text> = [
+    "Defendant:  Pat Doe",
+    "Hearing:    2026-06-01",
+    "In custody: {counted(held, "day")} ({split})",
+  ]
+  ends = sheet.cases.filter_map(line => line.ends).map(end => "{end}").sorted()
+  if ends.last() is some(latest) { lines.push("Final date: {latest}") }
+  expect section(entered, "CREDIT FOR DAYS SERVED") == lines
+}
+
+test "the judge is shown each flag and each explanation, and no others" (seed: u64) {
+  entered = drawn_docket(seed)
+  sheet = prepare(entered)
+  var flags =
+    sheet.unexplained_gaps.map(gap => "Unexplained gap in custody: {stretch(gap.from, gap.to)}.")
+  if sheet.sooner_in_opposite_order is some(sooner) {
+    flags.push("Crediting the cases in the opposite order would end custody sooner, on {sooner}.")
+  }
+
+  expect section(entered, "FOR THE JUDGE") == flags
+  expect section(entered, "EXPLAINED GAPS")
+    == entered.explained_gaps.map(gap => "{stretch(gap.from, gap.to)}: {gap.reason}")
+}
+
+fn read_term(text: Str) -> Term {
+  words = text.words().list()
+  amounts = ["year", "month", "day"].map(unit => {
+    at = words.find_where(word => word.starts_with(unit)) else return 0
+    words[at - 1].to_int() else panic("a unit follows its number")
+  })
+
+  Term { years: amounts[0], months: amounts[1], days: amounts[2] }
+}
+
+test "each case has a row, with its own sentence, counts and dates" (seed: u64) {
+  entered = drawn_docket(seed)
+  rows = table_rows(entered, "SENTENCES", [
+    "Case", "Sentence", "Days", "Credit", "Left", "Begins", "Ends",
+  ])
+  expect rows.size == entered.cases.size
+  for at, line in prepare(entered).cases {
+    sentence = entered.cases[at].sentence else {
+      expect rows[at] == [line.number, "none"]
+      continue
+    }
+
+    [number, imposed, days, credit, left, begins, ends] = rows[at] else panic("a cell is missing")
+    (term, followed) = imposed.cut_text(" after ")
+    expect number == line.number and read_term(term) == sentence.term
+    expect (followed else "") == sentence.consecutive_to.join(" and ")
+    expect [days, credit, left] == ["{line.term_days}", "{line.credit}", "{line.slot.days}"]
+    expect line.begins == if begins == "time served" { none } else { date(begins) }
+    expect line.ends == date(ends)
+  }
+}
+
+fn position(entered: Docket, number: Str) -> Size {
+  entered.cases.find_where(case => case.number == number) else panic("{number} isn't a case")
+}
+
+fn read_outcome(text: Str, entered: Docket) -> Outcome {
+  if text == "credited" { return :credited }
+  reason = text.strip_prefix("not credited: ") else panic("{text} isn't an outcome")
+  if reason.strip_prefix("already counted toward ") is some(number) {
+    return :not_credited(:credited_to(position(entered, number)))
+  }
+
+  if reason.strip_prefix("excluded (") is some(why) {
+    return :not_credited(:barred(:excluded(why.trim_suffix(")"))))
+  }
+
+  match reason {
+    "no sentence in this case" => :not_credited(:no_sentence)
+    "sentences begin on the hearing date" => :not_credited(:barred(:hearing_day))
+    "partial day under the local rule" => :not_credited(:barred(:partial_day))
+    "other days cover the whole term" => :not_credited(:term_covered)
+    else => panic("{reason} isn't a reason")
+  }
+}
+
+test "the rows of days in custody spell out each date's outcomes, once" (seed: u64) {
+  entered = drawn_docket(seed)
+  var days = List<DayLine>(), run_start = 0
+  for row in table_rows(entered, "DAYS IN CUSTODY", ["From", "To", "Days", "Held on", "Outcome"]) {
+    if row is [from, to, count, _, _] {
+      run_start = days.size
+      for held in date(from).through(date(to)) {
+        days.push(DayLine {
+          date: held,
+          outcomes: List.filled(entered.cases.size, Outcome.not_held),
+        })
+      }
+
+      expect count.to_int() == days.size - run_start
+    } else {
+      expect row.size == 2
+    }
+
+    case = position(entered, row[row.size - 2])
+    for edit day in days[run_start..] {
+      expect day.outcomes[case] is :not_held
+      day.outcomes[case] = read_outcome(row[row.size - 1], entered)
+    }
+  }
+
+  expect days
+    == prepare(entered).days.filter(day => day.outcomes.any(outcome => outcome != :not_held))
+}
+
+test "the local rules that are printed are the docket's" (seed: u64) {
+  entered = drawn_docket(seed)
+  rules = entered.rules
+  [partial, shared, order, hearing] =
+    section(entered, "LOCAL RULES") else panic("there are four rules")
+  expect partial.contains(match rules.partial_days {
+    :any_part => "Any part of a date"
+    :overnight => "still held when it ended"
+    :minimum_hours(hours) => "at least {counted(hours, "hour")}."
+  })
+
+  expect shared.contains("one case only") == (rules.shared_credit is :one_case)
+  expect order.contains("from the last to the first") == (rules.credit_order is :last_to_first)
+  expect hearing.contains("can earn credit") == rules.credit_hearing_day
+}
+
+test "a docket and its worksheet both read back from JSON" (seed: u64) {
+  entered = drawn_docket(seed)
+  expect Docket.read(json.encode(entered)) == entered
+  expect json.decode<Worksheet>(json.encode(prepare(entered))) == prepare(entered)
+}
