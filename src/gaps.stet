@@ -19,8 +19,15 @@ pub spec fn needs_flag(entered: Docket, date: Date) -> Bool {
     and (every period in entered.excluded { date < period.from or period.to < date })
 }
 
+// The gaps are in order, and no two overlap or meet. So each is flagged once, at its full length.
+pub spec fn are_apart(gaps: [Gap]) -> Bool {
+  (every gap in gaps { gap.from <= gap.to })
+    and every at in 1..gaps.size { time.days_between(gaps[at - 1].to, gaps[at].from) > 1 }
+}
+
 pub fn unexplained(entered: Docket) -> List<Gap> {
   claim every date: Date { is_flagged(result, date) == needs_flag(entered, date) }
+  claim are_apart(result)
 
   join(custody.dates_to_hearing(entered).filter(date => not is_accounted_for(date, entered)))
 }
@@ -34,11 +41,14 @@ fn is_accounted_for(date: Date, entered: Docket) -> Bool {
 
 // Makes one gap of each run of neighboring dates.
 fn join(dates: [Date]) -> List<Gap> {
+  proved require every at in 1..dates.size { dates[at - 1] < dates[at] }
+  claim are_apart(result)
   claim every date: Date { is_flagged(result, date) == dates.has(date) }
 
   var gaps = List<Gap>()
   for at, next in dates {
-    invariant every gap in gaps { gap.from <= gap.to }
+    invariant are_apart(gaps)
+    invariant if gaps.last() is some(gap) { at > 0 and gap.to == dates[at - 1] }
     invariant every date: Date { is_flagged(gaps, date) == dates[..at].has(date) }
 
     if gaps.last() is some(gap) and time.days_between(gap.to, next) == 1 {

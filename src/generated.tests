@@ -2,7 +2,7 @@
 import time { Date }
 import ./docket { Case, Docket, PartialDays, Rules, Sentence, Span, Term }
 import ./report
-import ./samples { date, docket_of }
+import ./samples { date, docket_of, drawn_docket }
 import ./stamp { Stamp }
 import ./worksheet { prepare }
 
@@ -110,6 +110,41 @@ test "a transfer in the middle of a stay changes nothing" (
   entered.custody.push(Span { ..whole, jail: "State", from: stamp_at(47), to: stamp_at(73) })
   entered.custody.push(Span { ..whole, from: stamp_at(95) })
   expect prepare(entered) == before
+}
+
+test "the judge is told of the opposite order exactly when it ends custody sooner" (seed: u64) {
+  entered = drawn_docket(seed)
+  var reversed = copy entered
+  reversed.rules.credit_order = if entered.rules.credit_order is :first_to_last {
+    :last_to_first
+  } else {
+    :first_to_last
+  }
+
+  sheet = prepare(entered)
+  if sheet.final_date() is some(ends)
+      and prepare(reversed).final_date() is some(other)
+      and other < ends {
+    expect sheet.sooner_in_opposite_order == other
+  } else {
+    expect sheet.sooner_in_opposite_order is none
+  }
+}
+
+test "a case with no rival takes its earliest days" (seed: u64) {
+  var entered = drawn_docket(seed)
+  entered.rules.shared_credit = :each_concurrent
+  for edit case in entered.cases {
+    if edit case.sentence is some(sentence) { sentence.consecutive_to = [] }
+  }
+
+  sheet = prepare(entered)
+  for at, line in sheet.cases {
+    usable = sheet.days
+      .map(day => day.outcomes[at])
+      .filter(outcome => outcome is :credited | :not_credited(:term_covered))
+    expect usable.first_items(line.term_days).all(outcome => outcome is :credited)
+  }
 }
 
 const example: [u8] = embed "../examples/rivera.json"

@@ -57,6 +57,7 @@ pub fn prepare(entered: Docket) -> Worksheet fails docket.Problem {
     any line in result.cases { line.ends is some(ends) and sooner < ends }
   }
 
+  claim if succeeds { gaps.are_apart(result.unexplained_gaps) }
   claim if succeeds {
     every date: Date {
       is_flagged(result.unexplained_gaps, date) == needs_flag(entered, date)
