@@ -97,14 +97,54 @@ pub Problem is Shown {
 // Reads a docket from JSON. An unknown field is refused, so a misspelled rule can't go unnoticed.
 pub fn Docket.read(source: [u8]) -> Docket { json.decode_strict<Docket>(source) }
 
+pub spec fn Docket.is_consistent(self) -> Bool {
+  opaque
+
+  (every at, case in @cases { is_valid_case(case, @cases[..at]) })
+    and every span in @custody { @is_valid_span(span) }
+}
+
+spec fn is_valid_case(case: Case, above: [Case]) -> Bool {
+  (every other in above { other.number != case.number })
+    and if case.sentence is some(sentence) {
+      every followed in sentence.consecutive_to {
+        any other in above { other.number == followed and other.sentence is not none }
+      }
+    }
+}
+
+spec fn Docket.is_valid_span(self, span: Span) -> Bool {
+  (every number in span.held_on {
+    any case in @cases { case.number == number }
+  })
+    and @is_valid_stamp(span.from)
+    and if span.to is some(release) { @is_valid_stamp(release) and is_in_order(span.from, release) }
+}
+
+spec fn Docket.is_valid_stamp(self, written: Stamp) -> Bool {
+  written.date <= @hearing
+    and if @rules.partial_days is :minimum_hours(_) { written.minute is not none }
+}
+
+// A booking with no time may have been at the start of its date, and a release at the end.
+spec fn is_in_order(booking: Stamp, release: Stamp) -> Bool {
+  booking.date < release.date
+    or (booking.date == release.date
+      and (booking.minute else 0) <= (release.minute else stamp.minutes_per_day))
+}
+
 // Fails with the first entry that contradicts another.
 pub fn Docket.check(self) {
+  claim succeeds == @is_consistent()
+
   for at, case in @cases { check_case(case, @cases[..at]) }
   for at, span in @custody { @check_span(span, at) }
 }
 
 // A sentence can only follow one above it, which also rules out circles.
 fn check_case(case: Case, above: [Case]) {
+  claim succeeds == is_valid_case(case, above)
+
   if above.any(other => other.number == case.number) { fail Problem.repeated_case(case.number) }
   sentence = case.sentence else return
   for followed in sentence.consecutive_to {
@@ -115,6 +155,8 @@ fn check_case(case: Case, above: [Case]) {
 }
 
 fn Docket.check_span(self, span: Span, at: Size) {
+  claim succeeds == @is_valid_span(span)
+
   for number in span.held_on {
     if not @cases.any(case => case.number == number) { fail Problem.unknown_case(at, number) }
   }

@@ -54,3 +54,16 @@ test "hours are never guessed" {
   expect check_stay("2026-05-01", "", rules: rules) fails :needs_times(0)
   expect check_stay("2026-05-01 10:00", "2026-05-03", rules: rules) fails :needs_times(0)
 }
+
+test "each refusal names the entry that's at fault" {
+  (problem, message) = each(
+    (Problem.repeated_case("A"), "case A is listed twice"),
+    (Problem.follows_no_earlier_sentence("B", "A"), "case B is consecutive to A, which isn't"),
+    (Problem.unknown_case(2, "A"), "custody[2] is held on A, which isn't"),
+    (Problem.released_before_booking(2), "custody[2] ends before it begins"),
+    (Problem.after_hearing(2), "custody[2] has a date after the hearing"),
+    (Problem.needs_times(2), "custody[2] needs times of day"),
+    (Problem.past_the_calendar("A"), "case A would run to the end of the year 9999"),
+  )
+  expect "{problem}".starts_with(message)
+}

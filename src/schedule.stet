@@ -48,6 +48,7 @@ fn next_wait(cases: [Case], slots: [Slot]) -> Size {
 // Each case's term in days, or 0 if it has no sentence. Months differ in length, so a term is
 // measured where it would fall with no credit. Each day of credit then takes exactly one day off.
 pub fn term_days(entered: Docket) -> List<Size> {
+  claim succeeds == fits_the_calendar(entered)
   claim if succeeds {
     result.size == entered.cases.size
       and every at, days in result { is_length_of(days, entered, at) }
@@ -56,6 +57,10 @@ pub fn term_days(entered: Docket) -> List<Size> {
   var slots = List<Slot>()
   for at, case in entered.cases {
     invariant slots.size == at
+    invariant every done in 0..at {
+      ends_in_time(entered.cases[done], first_day(entered) + full_wait(entered, done, done))
+    }
+
     invariant every done, slot in slots {
       slot.wait == full_wait(entered, done, done) and is_length_of(slot.days, entered, done)
     }
@@ -76,6 +81,21 @@ pub spec fn is_length_of(days: Int, entered: Docket, at: Int) -> Bool {
   0 <= at < entered.cases.size
     and days == length_from(entered.cases[at], first_day(entered) + full_wait(entered, at, at))
     and is_plausible(days, entered.cases[at])
+}
+
+// With no credit, every sentence would still end before the last date of the year 9999.
+pub spec fn fits_the_calendar(entered: Docket) -> Bool {
+  opaque
+
+  every at, case in entered.cases {
+    ends_in_time(case, first_day(entered) + full_wait(entered, at, at))
+  }
+}
+
+spec fn ends_in_time(case: Case, first: Int) -> Bool {
+  if case.sentence is none { return true }
+  days = length_from(case, first) else return false
+  first + days <= time.epoch_day(Date { year: 9999, month: 12, day: 31 })
 }
 
 // Whatever the calendar does, a month is never less than 28 days or more than 31.
@@ -123,6 +143,7 @@ spec fn months_after(begins: Date, count: Int) -> Int? {
 
 // Returns none if the term runs off the end of the calendar.
 fn measure(entered: Docket, case: Case, wait: Size) -> Size? {
+  claim (result is not none) == ends_in_time(case, first_day(entered) + wait)
   claim if result is some(days) { days == length_from(case, first_day(entered) + wait) }
   claim if result is some(days) { is_plausible(days, case) }
 

@@ -33,6 +33,14 @@ test "a term that runs off the calendar is refused" {
   expect days_in(term, "2026-06-01") fails :past_the_calendar("A")
 }
 
+test "a term may end on the last date but one" {
+  expect days_in(Term { days: 30 }, "9999-12-01") == 30
+  expect days_in(
+    each(Term { days: 31 }, Term { months: 1 }),
+    "9999-12-01",
+  ) fails :past_the_calendar("A")
+}
+
 test "a sentence waits for the last of those that it follows" {
   cases = [sentenced("A", 9), sentenced("B", 9), sentenced("C", 9, ["A", "B"]), sentenced("D", 9)]
   expect lay_out(cases, [3, 7, 2, 1]).map(slot => slot.wait) == [0, 0, 7, 0]

@@ -37,6 +37,7 @@ pub type Outcome = not_held | credited | not_credited(Reason)
 pub type Reason = no_sentence | barred(Bar) | term_covered | credited_to(case: Size)
 
 pub fn prepare(entered: Docket) -> Worksheet fails docket.Problem {
+  claim succeeds == (entered.is_consistent() and schedule.fits_the_calendar(entered))
   claim if succeeds { lists_each_date_once(result.days, entered) }
   claim if succeeds {
     every day in result.days { credits_no_chain_twice(day, entered) }
@@ -231,6 +232,7 @@ spec fn has_day(limits: Limits, day: Size, held: custody.Day) -> Bool {
 
 fn limits_of(entered: Docket, calendar: [custody.Day]) -> Limits {
   proved require every held in calendar { held.is_held_on.size == entered.cases.size }
+  claim succeeds == schedule.fits_the_calendar(entered)
   claim if succeeds { result.is_sound() and has_cases_of(result, entered) }
   claim if succeeds {
     result.is_eligible.size == calendar.size
