@@ -146,7 +146,9 @@ spec fn accounts_for(day: DayLine, entered: Docket) -> Bool {
         :credited => earns_credit(entered, day.date)
         :not_credited(:no_sentence) => entered.cases[at].sentence is none
         :not_credited(:barred(bar)) => is_barred(entered, day.date, bar)
-        :not_credited(:term_covered) => true  // See `adds_up`.
+        // `adds_up` says that the term is covered.
+        :not_credited(:term_covered) =>
+          entered.cases[at].sentence is not none and earns_credit(entered, day.date)
         :not_credited(:credited_to(other)) => day.outcomes.get(other) is some(:credited)
           and are_rivals(entered.cases, entered.rules.shared_credit, at, other)
           and if entered.rules.credit_order is :first_to_last { other < at } else { other > at }
