@@ -166,3 +166,21 @@ test "a hearing can be at either end of the calendar" (credit_hearing_day: Bool)
   entered.custody.push(samples.stay("0000-01-01", "", ["A"]))
   expect prepare(entered).final_date() == entered.hearing
 }
+
+type DaysToSpare = Int where 0 <= it <= 12
+
+test "credit never pushes a sentence off the end of the calendar" (
+  charges: [Charge; 3],
+  held: Stay,
+  rules: Rules,
+  spare: DaysToSpare,
+) {
+  last = date("9999-12-31")
+  var entered = generated(charges, [held], rules)
+  entered.hearing = last.plus_days(-spare) else panic("it's in 9999")
+  entered.custody[0].from.date = entered.hearing.plus_days(-3) else panic("it's in 9999")
+  entered.custody[0].to = none
+
+  sheet = prepare(entered) catch :past_the_calendar(_) { return }
+  expect sheet.cases.filter_map(line => line.ends).all(ends => entered.hearing <= ends < last)
+}

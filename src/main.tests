@@ -35,3 +35,10 @@ test "a docket that's refused or missing gives a message and no worksheet" with 
       == CommandResult { exit_code: 2, stderr: "credit: \"x\": no such file or folder\n" }
   })
 }
+
+test "a wrong option gives no worksheet" with scenarios {
+  with_tool(() => {
+    refused = run_command("--jsn docket.json")
+    expect refused.exit_code == 2 and refused.stdout.is_empty() and refused.stderr.contains("--jsn")
+  })
+}
