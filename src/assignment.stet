@@ -64,7 +64,6 @@ fn take_due_days(edit credits: Ledger, case: Size, order: CreditOrder) {
   }
 
   for day in 0..credits.holders.size {
-    invariant credits.limits == old credits.limits
     invariant if credits.has_room(case) {
       every done in 0..day { not is_due(credits, case, done, order) }
     }

@@ -61,6 +61,7 @@ pub fn term_days(entered: Docket) -> List<Size> {
       ends_in_time(entered.cases[done], first_day(entered) + full_wait(entered, done, done))
     }
 
+    // The slots so far are where the sentences would fall with no credit.
     invariant every done, slot in slots {
       slot.wait == full_wait(entered, done, done) and is_length_of(slot.days, entered, done)
     }

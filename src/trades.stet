@@ -74,9 +74,6 @@ fn after_trade(credits: Ledger, edit is_pinned: [Bool], case: Size, day: Size) -
     invariant every done in 0..rival { traded.totals[done] >= credits.totals[done] }
 
     while traded.totals[rival] < total {
-      invariant traded.limits == credits.limits
-      invariant every done in 0..rival { traded.totals[done] >= credits.totals[done] }
-
       if not win_a_day(edit traded, edit is_pinned, rival) { return none }
     }
   }

@@ -44,7 +44,6 @@ proof fn one_more_month(begins: Date, count: Int) {
     months_after(begins, count) is some(day) and 28 <= later - day <= 31
   } by {
     time.year_length(begins.year + (begins.month - 1 + count) / 12)
-    cases (begins.month - 1 + count) % 12
   }
 }
 
@@ -54,6 +53,5 @@ proof fn one_more_year(begins: Date, years: Int) {
     months_after(begins, years * 12) is some(day) and 365 <= later - day <= 366
   } by {
     time.year_length(begins.year + years)
-    cases begins.month
   }
 }
