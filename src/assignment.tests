@@ -54,6 +54,10 @@ test "a sentence moves so that the two that follow it can share a day" {
   expect assigned([1, 1, 1], ["AB", "AC"], ["ABC", "AB"]) == ["BC", "A"]
 }
 
+test "a sentence can be moved twice in one trade" {
+  expect assigned([2, 2, 2, 2], ["AB", "AD", "CD"], ["ABD", "ABCD", "AB"]) == ["BD", "AC", "A"]
+}
+
 test "nobody moves if that wins nothing" {
   expect assigned([1, 1, 1], ["AC", "BC"], ["ABC", "A"]) == ["AB", ""]
 }
