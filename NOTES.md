@@ -14,6 +14,9 @@ SPEC.md is a short brief, so these were decided without the owner. A court shoul
   it would begin with no credit. Measuring from where it really begins can differ by a few days.
 - **Should shared days go wherever they end custody soonest?** Here they follow the court's credit
   order, and the judge gets a flag if the opposite order would end it sooner.
+- **Where chains branch, must every day that some assignment could credit be credited?** Here it needn't
+  be. Say that A and B are a day each, C is two days after both, and three days were held on B and C, on
+  A and C, and on all three. C gets one day, though it could have two if A and B both moved to the third.
 - **Are good time, parole, suspended terms and life terms wanted?** They're left out.
 
 ## Rules that must always hold
@@ -24,6 +27,8 @@ SPEC.md is a short brief, so these were decided without the owner. A court shoul
 5. A sentence runs for its term less its credit, and starts as soon as those it follows have ended.
 6. Every date from the first booking up to the hearing is in custody, explained, or flagged.
 7. A case that's short of its term loses a day only to a case that's ahead of it in the court's order.
+8. No date is credited that's after the hearing, or is the first day of the sentences.
+9. The printed worksheet has the same rows, counts and dates as the one that was prepared.
 
 ## Other rules
 - A case takes its earliest days first, and gives up its latest in a trade.

@@ -46,23 +46,41 @@ pub fn credits(source: [u8]) -> List<Text> {
 ```
 
 ## What's proved
-Of every worksheet that `prepare` returns:
+`prepare` refuses a docket exactly if its entries contradict each other, it lacks times that its rules
+need, or a term would reach the end of 9999. Of every worksheet that it returns:
 - No day is credited to two sentences along a chain, or to any two cases under `one_case`.
-- Each date from the first booking to the hearing appears once, however many jails it was spent in.
-  The date of a transfer, or one in the middle of a stay, is never dropped as a partial day.
-- Each day held on a case is credited to it or has a reason, and the reason is true. Whether any other
-  date is a partial day is only tested.
+- Each date from the first booking to the hearing appears once, however many jails it was spent in,
+  and no other date does.
+- Each day held on a case is credited to it or has a reason, and the reason is true.
+- A date is dropped as a partial day only if the court's rule drops it, and such a date is never
+  credited. The date of a transfer, or one in the middle of a stay, is never dropped that way.
 - A case's credit is the number of days marked as credited to it. It was held on each of them, none is
-  excluded or is the date on which sentences begin, and the credit is no more than the term.
-- A case's end date is its term less its credit, counted from the hearing or from the end of the last
-  sentence that it follows. Turning months and years into days is only tested.
+  excluded, all are before the date on which sentences begin, and the credit is no more than the term.
+- A case that's short of its term has every day that it could be credited with, except those that went
+  to a case which can't share them and is ahead of it in the court's order. The reason names that case.
+- A term's months and years go by the calendar, from where it would begin with no credit. They come to
+  28 to 31 days a month, and 365 or 366 a year.
+- A sentence begins when the last of those that it follows has ended, or else with the first sentences.
+  From its Begins date to its end date is its term less its credit. It has no Begins date exactly if
+  credit covers the term. No date is served on two sentences along a chain.
+- `final_date` is the latest end date. A date that's flagged for the opposite order is earlier.
 - A date between the first booking and the hearing is flagged as a gap exactly if no stay,
-  explanation or exclusion covers it.
+  explanation or exclusion covers it. Each gap is flagged once, at its full length.
+
+The proofs begin at a `Docket` and end at a `Worksheet`, and they cover the calls that return. They take
+the calendar from Stet's `time`, and leave it to `unicode.name_key` to say if two jails are the same.
 
 ## What's only tested
-- Reading and refusing a docket, matching jails' names, the Begins date, the final date, the flag about
-  the opposite order, the printed text and JSON, and that no docket causes a panic.
-- Along a single chain, no other assignment credits more days. This is compared with a full search.
+- Reading a docket, which entry a refusal names, matching jails' names, and the exit codes.
+- The printed text and JSON. Drawn dockets are printed and read back, and their rows, counts, dates and
+  flags are compared with the worksheet.
+- That the opposite order is flagged whenever it ends custody sooner, and with that order's final date.
+- That no docket causes a panic or an endless search. A few conditions that should always hold, such
+  as that credit never pushes a sentence off the calendar, are checked as it runs.
+- Which of its days a case takes, and that trades win it as many as they can. Totals are compared with
+  a full search, in both orders. They match along a single chain, along chains that run side by side,
+  and for the cases that have their turns before any chain branches.
 
-Where chains branch, the search for trades can miss one that needs several cases to move at once, and
-neither credit order is sure to give the earliest possible release. All that's proved still holds.
+Where chains branch, the search for trades can miss one that needs several cases to move at once. It
+does in 4 of the 500 small branching inputs that a test draws, in each order. NOTES.md has an example.
+Neither credit order is sure to give the earliest possible release. All that's proved still holds.
