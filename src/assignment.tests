@@ -178,17 +178,27 @@ test "a case loses a day to one behind it only if a case that's further ahead ga
   }
 }
 
-// The count of misses isn't a rule. It's here so that a change that weakens the search gets
-// noticed.
-test "where chains branch, the search seldom misses the best totals" {
+test "with three sentences that branch, and any three days, no other assignment does better" {
+  rivals = each(["AB", "AC"], ["AC", "BC"])
+  holds = ["A", "B", "C", "AB", "AC", "BC", "ABC"]
+  days = [each(holds), each(holds), each(holds)]
+  for digits in 0..27 {
+    terms = [1, 3, 9].map(place => Size(digits / place % 3 + 1))
+    limits = limits_of(terms, rivals, days)
+    for order in CreditOrder.all {
+      expect totals_of(limits, order) == best_totals(limits, order)
+    }
+  }
+}
+
+// The seed is fixed because the search isn't exact, and a rare input of this size may defeat it.
+test "where five sentences branch, no other assignment does better on 500 drawn inputs" {
   order = each(CreditOrder.all)
-  var rng = random.new(1), tried = 0, misses = 0
+  var rng = random.new(1), tried = 0
   while tried < 500 {
     limits = drawn_limits(edit rng)
     if not branches(limits, [0, 1, 2, 3, 4]) { continue }
     tried += 1
-    if totals_of(limits, order) != best_totals(limits, order) { misses += 1 }
+    expect totals_of(limits, order) == best_totals(limits, order)
   }
-
-  expect misses == 4
 }
