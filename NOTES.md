@@ -15,8 +15,9 @@ SPEC.md is a short brief, so these were decided without the owner. A court shoul
 - **Should shared days go wherever they end custody soonest?** Here they follow the court's credit
   order, and the judge gets a flag if the opposite order would end it sooner.
 - **Where chains branch, must every day that some assignment could credit be credited?** Here it needn't
-  be. Say that A and B are a day each, C is two days after both, and three days were held on B and C, on
-  A and C, and on all three. C gets one day, though it could have two if A and B both moved to the third.
+  be, since an exact search could take too long on a large docket. Say that A and B are 60 days each, C
+  is 30 after both, D is 30 after C and E is 30 after D, and that five stays of 30 days were held on ADE,
+  ACDE, BCE, ABE and ABCDE. E gets 15 days, though it could have 30 at no cost to the others.
 - **Are good time, parole, suspended terms and life terms wanted?** They're left out.
 
 ## Rules that must always hold

@@ -79,8 +79,9 @@ the calendar from Stet's `time`, and leave it to `unicode.name_key` to say if tw
   as that credit never pushes a sentence off the calendar, are checked as it runs.
 - Which of its days a case takes, and that trades win it as many as they can. Totals are compared with
   a full search, in both orders. They match along a single chain, along chains that run side by side,
-  and for the cases that have their turns before any chain branches.
+  and for the cases that have their turns before any chain branches. Where chains branch, they match
+  on every input with three short sentences and three days, and on 500 drawn ones with five sentences.
 
-Where chains branch, the search for trades can miss one that needs several cases to move at once. It
-does in 4 of the 500 small branching inputs that a test draws, in each order. NOTES.md has an example.
+Where chains branch, the search for trades is limited, so it can still miss one. That's rare with five
+sentences, and hasn't been measured with more. NOTES.md has an example.
 Neither credit order is sure to give the earliest possible release. All that's proved still holds.

@@ -10,12 +10,14 @@ pub fn assign(take limits: Limits, order: CreditOrder) -> Ledger {
   claim result.limits == limits
   claim every case in 0..result.totals.size { is_settled(result, case, order) }
 
+  has_branches = limits.has_branches()
   var credits = Ledger.new(limits)
   count = credits.totals.size
   for turn in 0..count {
     case = case_on_turn(turn, count, order)
     take_due_days(edit credits, case, order)
-    trades.trade_for(edit credits, case)
+    trades.trade_for(edit credits, case, :quick)
+    if has_branches { trades.trade_for(edit credits, case, :thorough) }
   }
 
   // Where chains branch, a trade can free a day that a case was refused on its turn. It's still

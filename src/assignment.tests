@@ -151,6 +151,12 @@ fn branches(limits: Limits, cases: [Size]) -> Bool {
   })
 }
 
+test "chains branch exactly if a case has two rivals that can share a day" (seed: u64) {
+  var rng = random.new(seed)
+  limits = drawn_limits(edit rng)
+  expect limits.has_branches() == branches(limits, [0, 1, 2, 3, 4])
+}
+
 test "the cases that have their turns before any chain branches get the best totals" (
   seed: u64,
   order: CreditOrder,

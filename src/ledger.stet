@@ -19,6 +19,19 @@ pub spec fn Limits.is_sound(self) -> Bool {
     }
 }
 
+// Whether some case has two rivals that can share a day. If none has, the cases fall into separate
+// chains, and two cases are rivals exactly if their chains have the same first case.
+pub fn Limits.has_branches(self) -> Bool {
+  firsts = List.filled_by(@is_rival.size, case => @is_rival[case][..case].find(true) else case)
+  for a, row in @is_rival {
+    for b in 0..a {
+      if row[b] != (firsts[a] == firsts[b]) { return true }
+    }
+  }
+
+  false
+}
+
 pub type Ledger {
   pub readonly limits: Limits,
   pub readonly holders: List<List<Size>>,  // By day, the cases that are credited with it.

@@ -3,17 +3,37 @@
 // Say that Monday was held on A and B, Tuesday on A alone, and A's term is one day. If A keeps
 // Monday, Tuesday is lost. If A moves to Tuesday, B can have Monday.
 //
-// This is the search for augmenting paths in a bipartite matching, so it loses no day along a
-// single chain. Where chains branch, the problem is list coloring, and a trade may be missed.
+// The quick search is that for augmenting paths in a bipartite matching, so it loses no day along a
+// single chain. Where chains branch, the problem is list coloring, which no known search solves
+// both quickly and exactly. There a thorough search follows, and a trade may still be missed.
 import ./ledger { Ledger }
 
-pub fn trade_for(edit credits: Ledger, case: Size) {
+// Without a limit on its dead ends, a search would take time that's exponential in the cases.
+pub table Effort | moves: Int | dead_ends: Size {
+  quick          | 1          | 0
+  thorough       | 2          | 300
+}
+
+// A search for one more day.
+type Search {
+  // By case, how many more times it may be asked to move, within the moves that are under way.
+  moves_left: List<Int>,
+  // While this lasts, a case that has looked for a day in vain may be asked again. That helps only
+  // where chains branch: a day that was closed to it in one trade can be open in another.
+  dead_ends_left: Size,
+}
+
+pub fn trade_for(edit credits: Ledger, case: Size, effort: Effort) {
   proved require case < credits.totals.size
   claim loses_no_credit(old credits, credits)
 
   while credits.has_room(case) {
-    var is_pinned = List.filled(credits.totals.size, false)
-    if not win_a_day(edit credits, edit is_pinned, case) { return }
+    var search = Search {
+      moves_left: List.filled(credits.totals.size, effort.moves),
+      dead_ends_left: effort.dead_ends,
+    }
+
+    if not win_a_day(edit credits, edit search, case) { return }
   }
 }
 
@@ -23,8 +43,7 @@ spec fn loses_no_credit(before: Ledger, after: Ledger) -> Bool {
 }
 
 // Credits the case with one more day, or returns false and leaves the ledger as it was.
-// A pinned case isn't asked to move: it's already looking for a day, or has looked in vain.
-fn win_a_day(edit credits: Ledger, edit is_pinned: [Bool], case: Size) -> Bool {
+fn win_a_day(edit credits: Ledger, edit search: Search, case: Size) -> Bool {
   proved require case < credits.totals.size and credits.has_room(case)
   claim loses_no_credit(old credits, credits)
 
@@ -33,15 +52,37 @@ fn win_a_day(edit credits: Ledger, edit is_pinned: [Bool], case: Size) -> Bool {
     return true
   }
 
+  search.moves_left[case] -= 1
+  var tried = List<Size>()
+
   // Asking for the latest day first leaves the rivals their earliest days, in unbroken runs.
-  is_pinned[case] = true
   for day in reverse 0..credits.holders.size {
-    credits = after_trade(credits, edit is_pinned, case, day) else continue
-    is_pinned[case] = false
+    if not search.may_ask_for(credits, case, day) { continue }
+    if tried.find_last_where(other => are_alike(credits, day, other)) is not none { continue }
+    tried.push(day)
+    credits = after_trade(credits, edit search, case, day) else continue
+    search.moves_left[case] += 1
     return true
   }
 
+  if search.dead_ends_left > 0 {
+    search.dead_ends_left -= 1
+    search.moves_left[case] += 1
+  }
+
   false
+}
+
+fn Search.may_ask_for(self, credits: Ledger, case: Size, day: Size) -> Bool {
+  is_rival = credits.limits.is_rival[case]
+  credits.wants(case, day)
+    and credits.holders[day].all(holder => not is_rival[holder] or @moves_left[holder] > 0)
+}
+
+// A trade that fails for one of two such days would fail for the other.
+fn are_alike(credits: Ledger, a: Size, b: Size) -> Bool {
+  credits.holders[a] == credits.holders[b]
+    and credits.limits.is_eligible[a] == credits.limits.is_eligible[b]
 }
 
 fn first_open_day(credits: Ledger, case: Size) -> Size? {
@@ -58,14 +99,10 @@ fn first_open_day(credits: Ledger, case: Size) -> Size? {
 
 // The ledger once the case has taken this day from its rivals, if each of them can win another.
 // The day changes hands first, since a rival may need to share one that has just changed hands.
-fn after_trade(credits: Ledger, edit is_pinned: [Bool], case: Size, day: Size) -> Ledger? {
+fn after_trade(credits: Ledger, edit search: Search, case: Size, day: Size) -> Ledger? {
   proved require case < credits.totals.size and day < credits.holders.size
-  proved require credits.has_room(case)
+  proved require credits.has_room(case) and credits.wants(case, day)
   claim if result is some(traded) { loses_no_credit(credits, traded) }
-
-  if not credits.wants(case, day) { return none }
-  is_rival = credits.limits.is_rival[case]
-  if credits.holders[day].any(holder => is_rival[holder] and is_pinned[holder]) { return none }
 
   var traded = copy credits
   take_from_rivals(edit traded, case, day)
@@ -74,7 +111,7 @@ fn after_trade(credits: Ledger, edit is_pinned: [Bool], case: Size, day: Size) -
     invariant every done in 0..rival { traded.totals[done] >= credits.totals[done] }
 
     while traded.totals[rival] < total {
-      if not win_a_day(edit traded, edit is_pinned, rival) { return none }
+      if not win_a_day(edit traded, edit search, rival) { return none }
     }
   }
 

@@ -19,6 +19,24 @@ END
 grep -Fx 'In custody: 7,305 days (7,300 credited, 5 not credited)' out
 grep -Fx 'Final date: 2026-01-01' out
 
+# Forty sentences in a tree, each after the one with half its number, and too few days for them all.
+# The search for trades has to give up, since trying every one would never end.
+cases='{"number": "CR-1", "sentence": {"term": {"days": 90}}}' custody=""
+for n in $(seq 2 40); do
+  cases="$cases,{\"number\": \"CR-$n\","
+  cases="$cases\"sentence\": {\"term\": {\"days\": 90}, \"consecutive_to\": [\"CR-$((n / 2))\"]}}"
+done
+
+for n in $(seq 1 40); do
+  custody="$custody${custody:+,}{\"jail\": \"County\", \"held_on\": [\"CR-$n\"],"
+  custody="$custody\"from\": \"2025-0$((n % 9 + 1))-01\"}"
+done
+
+"$PROGRAM" - > out <<END
+{"defendant": "Pat Doe", "hearing": "2026-01-01", "cases": [$cases], "custody": [$custody]}
+END
+grep -Fx 'In custody: 366 days (365 credited, 1 not credited)' out
+
 # The longest stay that the calendar has room for.
 cat > longest.json <<END
 {"defendant": "Pat Doe", "hearing": "9999-12-30",
