@@ -19,6 +19,13 @@ test "the local rules are stated, with the days that they and the exclusions cos
   expect page.contains(each("at least 8 hours", "one case only", "begin the day after"))
 }
 
+test "an exclusion that accounts for a gap is shown to the judge" {
+  spans = [stay("2026-03-01", "2026-03-10", ["A"]), stay("2026-05-20", "", ["A"])]
+  var entered = docket_of([sentenced("A", 90)], spans)
+  entered.excluded.push(period("2026-03-11", "2026-05-19", "in state prison"))
+  expect printed(entered).contains("2026-03-11 to 2026-05-19 (70 days): in state prison\n")
+}
+
 test "an empty section says so" { expect printed(docket_of([], [])).count("\nNone.\n") == 4 }
 
 test "a name or a reason can't add lines to the worksheet" {
