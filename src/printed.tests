@@ -71,6 +71,22 @@ test "the judge is shown each flag and each explanation, and no others" (seed: u
     == entered.explained_gaps.map(gap => "{stretch(gap.from, gap.to)}: {gap.reason}")
 }
 
+test "every date from the first booking up to the hearing is somewhere on the page" (seed: u64) {
+  entered = drawn_docket(seed)
+  var shown = Set<Date>()
+  for line in report.text(entered, prepare(entered)).lines() {
+    if line.words().filter_map(word => Date.parse(word)) is [from, to] {
+      shown.extend(from.through(to))
+    }
+  }
+
+  for span in entered.custody {
+    for day in span.from.date.through(entered.hearing) {
+      expect day == entered.hearing or shown.has(day)
+    }
+  }
+}
+
 fn read_term(text: Str) -> Term {
   words = text.words().list()
   amounts = ["year", "month", "day"].map(unit => {
