@@ -26,7 +26,8 @@ SPEC.md is a short brief, so these were decided without the owner. A court shoul
 3. Every day held on a case is either credited to it, or listed with the true reason it couldn't be.
 4. A case is credited only with days held on it, and never with more than its term.
 5. A sentence runs for its term less its credit, and starts as soon as those it follows have ended.
-6. Every date from the first booking up to the hearing is in custody, explained, or flagged.
+6. Every date from the first booking up to the hearing is printed as in custody, explained, excluded or
+   flagged.
 7. A case that's short of its term loses a day only to a case that's ahead of it in the court's order.
 8. No date is credited that's after the hearing, or is the first day of the sentences.
 9. The printed worksheet has the same rows, counts and dates as the one that was prepared.

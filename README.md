@@ -73,7 +73,8 @@ the calendar from Stet's `time`, and leave it to `unicode.name_key` to say if tw
 ## What's only tested
 - Reading a docket, which entry a refusal names, matching jails' names, and the exit codes.
 - The printed text and JSON. Drawn dockets are printed and read back, and their rows, counts, dates and
-  flags are compared with the worksheet.
+  flags are compared with the worksheet. Each date from the first booking up to the hearing has to be
+  on the page.
 - That the opposite order is flagged whenever it ends custody sooner, and with that order's final date.
 - That no docket causes a panic or an endless search. A few conditions that should always hold, such
   as that credit never pushes a sentence off the calendar, are checked as it runs.

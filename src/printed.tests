@@ -57,7 +57,7 @@ test "the heading counts the dates in custody, and gives the latest end date" (s
   expect section(entered, "CREDIT FOR DAYS SERVED") == lines
 }
 
-test "the judge is shown each flag and each explanation, and no others" (seed: u64) {
+test "the judge is shown each flag, explanation and exclusion, and no others" (seed: u64) {
   entered = drawn_docket(seed)
   sheet = prepare(entered)
   var flags =
@@ -69,6 +69,8 @@ test "the judge is shown each flag and each explanation, and no others" (seed: u
   expect section(entered, "FOR THE JUDGE") == flags
   expect section(entered, "EXPLAINED GAPS")
     == entered.explained_gaps.map(gap => "{stretch(gap.from, gap.to)}: {gap.reason}")
+  expect section(entered, "EXCLUDED DATES")
+    == entered.excluded.map(period => "{stretch(period.from, period.to)}: {period.reason}")
 }
 
 test "every date from the first booking up to the hearing is somewhere on the page" (seed: u64) {

@@ -2,7 +2,7 @@
 import printf
 import time { Date }
 import unicode
-import ./docket { Case, Docket, Rules, Term }
+import ./docket { Case, Docket, Period, Rules, Term }
 import ./worksheet { CaseLine, Outcome, Worksheet }
 
 // `sheet` is the worksheet that was prepared from `entered`.
@@ -12,7 +12,8 @@ pub fn text(entered: Docket, sheet: Worksheet) -> Text {
     section("FOR THE JUDGE", flags(sheet)),
     section("SENTENCES", sentences(entered, sheet)),
     section("DAYS IN CUSTODY", days_in_custody(sheet)),
-    section("EXPLAINED GAPS", explanations(entered)),
+    section("EXPLAINED GAPS", periods_text(entered.explained_gaps)),
+    section("EXCLUDED DATES", periods_text(entered.excluded)),
     section("LOCAL RULES", local_rules(entered.rules)),
   ].join("\n")
 }
@@ -109,9 +110,9 @@ fn reason_text(reason: worksheet.Reason, cases: [CaseLine]) -> Text {
   }
 }
 
-fn explanations(entered: Docket) -> Text {
+fn periods_text(periods: [Period]) -> Text {
   var lines = ""
-  for period in entered.explained_gaps {
+  for period in periods {
     lines.add("{dates(period.from, period.to)}: {printf.replace_control_chars(period.reason)}\n")
   }
 

@@ -26,7 +26,7 @@ test "an exclusion that accounts for a gap is shown to the judge" {
   expect printed(entered).contains("2026-03-11 to 2026-05-19 (70 days): in state prison\n")
 }
 
-test "an empty section says so" { expect printed(docket_of([], [])).count("\nNone.\n") == 4 }
+test "an empty section says so" { expect printed(docket_of([], [])).count("\nNone.\n") == 5 }
 
 test "a name or a reason can't add lines to the worksheet" {
   forged = "x\nFinal date: today"
