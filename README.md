@@ -32,15 +32,15 @@ Start from [examples/rivera.json](examples/rivera.json).
 | `credit_hearing_day` | With `false`, sentences begin on the hearing date. With `true`, it can earn credit, and they begin the day after. |
 
 ## The library
-Everything in src/ but main.stet is the library, and it does no input or output. Build a `Docket`
-(src/docket.stet) or read one, and pass it to `worksheet.prepare`. `report.text` formats the result.
+Add it to a Stet project with `stet add DIR court/credit`, where DIR is this folder. credit.stet has all
+that a caller can use, and none of it does input or output. Build a `Docket` or read one, and pass it to
+`credit.prepare` for the worksheet as data, or to `credit.text` for the printed page.
 
 ```stet
-import ./docket { Docket }
-import ./worksheet
+import court/credit { Docket }
 
 pub fn credits(source: [u8]) -> List<Text> {
-  sheet = worksheet.prepare(Docket.read(source))
+  sheet = credit.prepare(Docket.read(source))
   sheet.cases.map(line => "{line.number}: {line.credit} days")
 }
 ```

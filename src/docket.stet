@@ -95,7 +95,7 @@ pub Problem is Shown {
 }
 
 // Reads a docket from JSON. An unknown field is refused, so a misspelled rule can't go unnoticed.
-pub fn Docket.read(source: [u8]) -> Docket { json.decode_strict<Docket>(source) }
+pub fn Docket.read(source: [u8]) -> Docket fails json.Error { json.decode_strict<Docket>(source) }
 
 pub spec fn Docket.is_consistent(self) -> Bool {
   opaque
@@ -134,7 +134,7 @@ spec fn is_in_order(booking: Stamp, release: Stamp) -> Bool {
 }
 
 // Fails with the first entry that contradicts another.
-pub fn Docket.check(self) {
+pub fn Docket.check(self) fails Problem {
   claim succeeds == @is_consistent()
 
   for at, case in @cases { check_case(case, @cases[..at]) }

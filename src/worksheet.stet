@@ -1,4 +1,4 @@
-// The library's entry point. `prepare` turns a docket into the worksheet for the hearing.
+// Turns a docket into the worksheet for the hearing.
 part proofs/worksheet
 
 import json { Json }
