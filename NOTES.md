@@ -3,15 +3,21 @@
 ## Open questions
 SPEC.md is a short brief, so these were decided without the owner. A court should confirm them.
 
+- **Should a stay that overlaps an explained gap be flagged or refused?** Here it's credited, with no
+  flag. So a forgotten `to` credits all the time on bond, and can turn a sentence into time served.
 - **Can a case have several sentences?** Here it has at most one. Enter each count as its own case.
 - **Does spare credit pass to a consecutive sentence on a case that the defendant wasn't held on?**
   Here it doesn't. The spare days are listed as not credited.
 - **Does a transfer date count even if the partial-day rule would drop it?** Here it always counts,
   since SPEC.md makes no exception.
+- **Are two stays in one jail on neighboring dates a single stay?** Here they aren't. So under
+  `overnight`, one that ends on May 10 and one that begins on May 11 lose May 10.
 - **Is the time from the last release to the hearing a gap?** Here it is, since a missing booking
   there would cost the defendant days.
 - **How long is a consecutive term of months or years?** Here it's measured on the calendar from where
   it would begin with no credit. Measuring from where it really begins can differ by a few days.
+- **Should a term be measured from the booking?** Here it's measured from the hearing. So someone who's
+  held for all of February, and given a month on March 1, still has three days to serve.
 - **Should shared days go wherever they end custody soonest?** Here they follow the court's credit
   order, and the judge gets a flag if the opposite order would end it sooner.
 - **Where chains branch, must every day that some assignment could credit be credited?** Here it needn't
@@ -43,4 +49,5 @@ SPEC.md is a short brief, so these were decided without the owner. A court shoul
 - An end date is the last date served. A sentence that credit covers ends at the hearing, or when the
   sentences that it follows do.
 - A stay with a date after the hearing is refused, and so is a term that reaches the end of 9999.
-- An excluded period also explains a gap. An explained gap takes no credit from a stay that it overlaps.
+- An excluded period also explains a gap.
+- If the hearing date can earn credit, a stay that's still open is taken to last to the end of it.

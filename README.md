@@ -19,14 +19,14 @@ Start from [examples/rivera.json](examples/rivera.json).
 |-|-|
 | `defendant`, `hearing` | A name, and the date of sentencing. |
 | `cases` | Each case's `number` and any `sentence`, in the order imposed. A sentence has a `term` of `years`, `months` and `days`. It runs together with the others, unless it's `consecutive_to` cases above it. |
-| `custody` | Each stay's `jail`, `from`, `to` and `held_on`. Write `2026-03-01` or `2026-03-01 14:30`. Leave out `to` if the defendant is still held. Stays may overlap, and be in any order. |
+| `custody` | Each stay's `jail`, `from`, `to` and `held_on`. Write `2026-03-01` or `2026-03-01 14:30`. Leave out `to` if the defendant is still held. Stays may overlap, and be in any order. If a hold begins or ends partway through a stay, enter an overlapping stay for it, since each `to` is read as a release. |
 | `explained_gaps` | Optional. `from`, `to` and `reason` for time out of custody, such as on bond. |
 | `excluded` | Optional. The same, for dates that earn no credit, such as those spent on an older sentence. |
 | `rules` | Optional. See below, where the first choice of each is the default. |
 
 | Rule | Choices |
 |-|-|
-| `partial_days` | `"any_part"` of a date counts as a day. `"overnight"` counts it if the defendant was still held when it ended. `{"minimum_hours": 8}` counts it with that many hours in custody, and needs times on every stay. A date with a release from one jail and a booking into another always counts. |
+| `partial_days` | `"any_part"` of a date counts as a day. `"overnight"` counts it if the defendant was still held when it ended. `{"minimum_hours": 8}` counts it with that many hours in custody, and needs times on every stay. A date with a release from one jail and a booking into another is never dropped as partial. |
 | `shared_credit` | `"each_concurrent"` sentence gets a day that was held on several cases, or just `"one_case"` does. |
 | `credit_order` | Cases take their days `"first_to_last"` or `"last_to_first"`. A case trades a shared day for another if that lets the next case have it. |
 | `credit_hearing_day` | With `false`, sentences begin on the hearing date. With `true`, it can earn credit, and they begin the day after. |
@@ -46,8 +46,10 @@ pub fn credits(source: [u8]) -> List<Text> {
 ```
 
 ## What's proved
-`prepare` refuses a docket exactly if its entries contradict each other, it lacks times that its rules
-need, or a term would reach the end of 9999. Of every worksheet that it returns:
+`prepare` refuses a docket exactly if a case is listed twice, a sentence follows anything but a sentence
+above it, a term would reach the end of 9999, or a stay names an unknown case, ends before it begins, has
+a date after the hearing or lacks times that the rules need. Other contradictions are accepted, such as a
+stay during time on bond. Of every worksheet that it returns:
 - No day is credited to two sentences along a chain, or to any two cases under `one_case`.
 - Each date from the first booking to the hearing appears once, however many jails it was spent in,
   and no other date does.
