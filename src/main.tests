@@ -42,3 +42,31 @@ test "a wrong option gives no worksheet" with scenarios {
     expect refused.exit_code == 2 and refused.stdout.is_empty() and refused.stderr.contains("--jsn")
   })
 }
+
+const golden = embed "../golden/"
+
+fn golden_text(name: Str) -> Text {
+  file = golden.first_where(file => file.0 == name) else panic("golden/ has no {name}")
+  file.1.utf8() else panic("{name} isn't text")
+}
+
+// Given golden/NAME.json, the command prints golden/NAME.out.
+fn expect_golden(args: Str, name: Str) {
+  expect run_command(args, input: golden_text("{name}.json"))
+    == CommandResult { stdout: golden_text("{name}.out") }
+}
+
+test "a stay during time on bond keeps its credit, and the judge is told" with scenarios {
+  with_tool(() => {
+    expect_golden("-", "forgotten-release")
+    expect_golden("-", "every-flag")
+    expect_golden("--json -", "gap-around-stay")
+  })
+}
+
+test "bonding out and coming back raise no flag" with scenarios {
+  with_tool(() => {
+    expect_golden("-", "bond-and-return")
+    expect_golden("--json -", "furlough")
+  })
+}
