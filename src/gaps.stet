@@ -19,6 +19,19 @@ pub spec fn needs_flag(entered: Docket, date: Date) -> Bool {
     and (every period in entered.excluded { date < period.from or period.to < date })
 }
 
+// A stay and an explained gap both cover the date, and it isn't one on which the defendant left
+// that stay for that gap, or came back from that gap to that stay.
+pub spec fn is_overlap(entered: Docket, date: Date) -> Bool {
+  any span in entered.custody {
+    any period in entered.explained_gaps {
+      span.from.date <= date <= (span.to?.date else entered.hearing)
+        and period.from <= date <= period.to
+        and not (span.to?.date == date and period.from == date)
+        and not (span.from.date == date and period.to == date)
+    }
+  }
+}
+
 // The gaps are in order, and no two overlap or meet. So each is flagged once, at its full length.
 pub spec fn are_apart(gaps: [Gap]) -> Bool {
   (every gap in gaps { gap.from <= gap.to })

@@ -62,6 +62,10 @@ test "the judge is shown each flag, explanation and exclusion, and no others" (s
   sheet = prepare(entered)
   var flags =
     sheet.unexplained_gaps.map(gap => "Unexplained gap in custody: {stretch(gap.from, gap.to)}.")
+  for overlap in sheet.overlaps {
+    flags.push("Custody overlaps an explained gap: {stretch(overlap.from, overlap.to)}.")
+  }
+
   if sheet.sooner_in_opposite_order is some(sooner) {
     flags.push("Crediting the cases in the opposite order would end custody sooner, on {sooner}.")
   }
@@ -87,6 +91,28 @@ test "every date from the first booking up to the hearing is somewhere on the pa
       expect day == entered.hearing or shown.has(day)
     }
   }
+}
+
+test "each overlap in the docket is on the page once, and no other date is called one" (seed: u64) {
+  entered = drawn_docket(seed)
+  var overlaps = Set<Date>()
+  for span in entered.custody {
+    for gap in entered.explained_gaps {
+      var both = span.from.date.through(span.to?.date else entered.hearing)
+      both.retain(day => gap.from.through(gap.to).has(day))
+      if span.to?.date == gap.from { both.retain(day => day != gap.from) }
+      if span.from.date == gap.to { both.retain(day => day != gap.to) }
+      overlaps.extend(both)
+    }
+  }
+
+  var shown = List<Date>()
+  for line in section(entered, "FOR THE JUDGE").filter(line => line.contains("overlaps")) {
+    [from, to] = line.words().filter_map(word => Date.parse(word)) else panic("it has two dates")
+    shown.extend(from.through(to))
+  }
+
+  expect shown == overlaps.keys().sorted()
 }
 
 fn read_term(text: Str) -> Term {

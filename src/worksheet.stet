@@ -7,7 +7,7 @@ import ./assignment
 import ./chains { are_rivals, follows }
 import ./custody { Bar, earns_credit, is_barred, is_in_calendar, was_held }
 import ./docket { Docket }
-import ./gaps { Gap, is_flagged, needs_flag }
+import ./gaps { Gap, is_flagged, is_overlap, needs_flag }
 import ./ledger { Ledger, Limits }
 import ./schedule { Slot }
 
@@ -15,6 +15,7 @@ pub data Worksheet {
   cases: List<CaseLine>,  // In the docket's order.
   days: List<DayLine>,    // Every date from the first booking to the hearing.
   unexplained_gaps: List<Gap>,
+  overlaps: List<Gap> = [],         // Custody during an explained gap. Older JSON lacks this field.
   sooner_in_opposite_order: Date?,  // The final date by the other credit order, if it's earlier.
 }
 
@@ -63,6 +64,17 @@ pub fn prepare(entered: Docket) -> Worksheet fails docket.Problem {
     every date: Date {
       is_flagged(result.unexplained_gaps, date) == needs_flag(entered, date)
     }
+  }
+
+  claim if succeeds { gaps.are_apart(result.overlaps) }
+  claim if succeeds {
+    every date: Date {
+      is_flagged(result.overlaps, date) == is_overlap(entered, date)
+    }
+  }
+
+  claim if succeeds {
+    flags_credit_while_out(result.days, result.overlaps, entered)
   }
 
   entered.check()
@@ -172,6 +184,17 @@ spec fn credits_only_the_past(days: [DayLine], entered: Docket) -> Bool {
     if day.outcomes.has(:credited) {
       day.date < entered.hearing
         or (day.date == entered.hearing and entered.rules.credit_hearing_day)
+    }
+  }
+}
+
+// Nobody is credited with a day in the middle of an explained gap unless the judge is told.
+spec fn flags_credit_while_out(days: [DayLine], overlaps: [Gap], entered: Docket) -> Bool {
+  every day in days {
+    every period in entered.explained_gaps {
+      if day.outcomes.has(:credited) and period.from < day.date < period.to {
+        is_flagged(overlaps, day.date)
+      }
     }
   }
 }
