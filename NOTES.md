@@ -3,8 +3,6 @@
 ## Open questions
 SPEC.md is a short brief, so these were decided without the owner. A court should confirm them.
 
-- **Should a stay that overlaps an explained gap be flagged or refused?** Here it's credited, with no
-  flag. So a forgotten `to` credits all the time on bond, and can turn a sentence into time served.
 - **Can a case have several sentences?** Here it has at most one. Enter each count as its own case.
 - **Does spare credit pass to a consecutive sentence on a case that the defendant wasn't held on?**
   Here it doesn't. The spare days are listed as not credited.
@@ -37,6 +35,9 @@ SPEC.md is a short brief, so these were decided without the owner. A court shoul
 7. A case that's short of its term loses a day only to a case that's ahead of it in the court's order.
 8. No date is credited that's after the hearing, or is the first day of the sentences.
 9. The printed worksheet has the same rows, counts and dates as the one that was prepared.
+10. Every overlap of a stay and an explained gap, as README.md defines it, is flagged exactly once, and
+    no other date is flagged as one.
+11. An explained gap never changes a credit or an end date.
 
 ## Other rules
 - A case takes its earliest days first, and gives up its latest in a trade.

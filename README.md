@@ -2,7 +2,7 @@
 
 Assigns the days that a defendant has spent in custody to concurrent and consecutive sentences, under
 a court's own rules. The worksheet gives each case's credit and end date, says why any day wasn't
-credited, and flags unexplained gaps for the judge.
+credited, and flags for the judge any unexplained gap, and any custody during an explained one.
 
     stet build
     tmp/main examples/rivera.json           # prints examples/rivera.txt
@@ -30,6 +30,20 @@ Start from [examples/rivera.json](examples/rivera.json).
 | `shared_credit` | `"each_concurrent"` sentence gets a day that was held on several cases, or just `"one_case"` does. |
 | `credit_order` | Cases take their days `"first_to_last"` or `"last_to_first"`. A case trades a shared day for another if that lets the next case have it. |
 | `credit_hearing_day` | With `false`, sentences begin on the hearing date. With `true`, it can earn credit, and they begin the day after. |
+
+## Flags for the judge
+The worksheet lists unexplained gaps, then overlaps, each in date order with one line for an unbroken run
+of dates. Last, it says if the opposite credit order would end custody sooner. The JSON and the library's
+`Worksheet` always have `unexplained_gaps` and `overlaps`, as lists of `from` and `to`.
+
+A date is an overlap if a stay and an explained gap both cover it, as when a `to` was forgotten. A stay
+with no `to` runs through the hearing date. The docket can't show which entry is wrong, so **the stay
+still earns its credit**, and someone has to check it. Times of day, local rules and excluded periods
+neither raise this flag nor silence it.
+
+Bonding out and coming back are ordinary. A stay and a gap don't overlap on a date that's both the stay's
+release and the gap's first date, or both its booking and the gap's last. Another stay or gap can still
+make that date an overlap.
 
 ## The library
 Add it to a Stet project with `stet add DIR court/credit`, where DIR is this folder. credit.stet has all
@@ -68,6 +82,8 @@ stay during time on bond. Of every worksheet that it returns:
 - `final_date` is the latest end date. A date that's flagged for the opposite order is earlier.
 - A date between the first booking and the hearing is flagged as a gap exactly if no stay,
   explanation or exclusion covers it. Each gap is flagged once, at its full length.
+- A date is flagged as an overlap exactly if it is one. Each run of them is flagged once, at its full
+  length and in date order. No date between an explained gap's first and last is credited without a flag.
 
 The proofs begin at a `Docket` and end at a `Worksheet`, and they cover the calls that return. They take
 the calendar from Stet's `time`, and leave it to `unicode.name_key` to say if two jails are the same.
@@ -77,6 +93,7 @@ the calendar from Stet's `time`, and leave it to `unicode.name_key` to say if tw
 - The printed text and JSON. Drawn dockets are printed and read back, and their rows, counts, dates and
   flags are compared with the worksheet. Each date from the first booking up to the hearing has to be
   on the page.
+- That an explained gap never changes a credit or an end date.
 - That the opposite order is flagged whenever it ends custody sooner, and with that order's final date.
 - That no docket causes a panic or an endless search. A few conditions that should always hold, such
   as that credit never pushes a sentence off the calendar, are checked as it runs.

@@ -1,9 +1,10 @@
-// Finds the dates that nothing in the docket accounts for. A booking may be missing there.
+// Finds the dates that nothing in the docket accounts for, where a booking may be missing, and
+// those that it has both in and out of custody, where a release may be.
 import time { Date }
 import ./custody { is_in_calendar, touches }
-import ./docket { Docket }
+import ./docket { Docket, Period, Span }
 
-// Both dates are included.
+// A run of dates that's flagged, as unexplained or as an overlap. Both ends are included.
 pub data Gap { from: Date, to: Date }
 
 pub spec fn is_flagged(gaps: [Gap], date: Date) -> Bool {
@@ -50,6 +51,30 @@ fn is_accounted_for(date: Date, entered: Docket) -> Bool {
     or entered.custody.any(span => custody.includes(span, date))
     or entered.explained_gaps.any(period => period.from <= date <= period.to)
     or entered.excluded.any(period => period.from <= date <= period.to)
+}
+
+pub fn overlaps(entered: Docket) -> List<Gap> {
+  proved require entered.is_consistent()
+  claim every date: Date { is_flagged(result, date) == is_overlap(entered, date) }
+  claim are_apart(result)
+
+  join(custody.dates_to_hearing(entered).filter(date => is_held_while_out(date, entered)))
+}
+
+fn is_held_while_out(date: Date, entered: Docket) -> Bool {
+  // This saves trying every pair of a gap and a stay on a date out of custody.
+  if not entered.custody.any(span => custody.includes(span, date)) { return false }
+
+  entered.explained_gaps.any(period => {
+    period.from <= date <= period.to and entered.custody.any(span => {
+      custody.includes(span, date) and not is_leaving_or_returning(date, span, period)
+    })
+  })
+}
+
+// The date of bonding out, or of coming back, rightly belongs to both the stay and the gap.
+fn is_leaving_or_returning(date: Date, span: Span, period: Period) -> Bool {
+  (date == period.from and date == span.to?.date) or (date == period.to and date == span.from.date)
 }
 
 // Makes one gap of each run of neighboring dates.

@@ -25,3 +25,38 @@ test "what an explanation leaves over is still flagged, up to the day before the
 }
 
 expect flagged(with_stays([])) == []
+
+// Each bond is given by its first and last dates.
+fn overlapping(spans: [Span], bonds: [(Str, Str)]) -> List<Text> {
+  var entered = with_stays(spans)
+  for (from, to) in bonds { entered.explained_gaps.push(period(from, to, "bond")) }
+  overlaps(entered).map(overlap => "{overlap.from} {overlap.to}")
+}
+
+test "a gap may begin on a release date and end on a booking date, but not a day beyond" {
+  spans = [stay("2026-05-01", "2026-05-10", ["A"]), stay("2026-05-20", "", ["A"])]
+  expect overlapping(spans, [("2026-05-10", "2026-05-20")]) == []
+  expect overlapping(spans, [("2026-05-09", "2026-05-21")])
+    == ["2026-05-09 2026-05-10", "2026-05-20 2026-05-21"]
+}
+
+test "a stay of one date overlaps a gap unless it's at one end of it" {
+  spans = [stay("2026-05-10", "2026-05-10", ["A"])]
+  expect overlapping(spans, [("2026-05-09", "2026-05-10"), ("2026-05-10", "2026-05-11")]) == []
+  expect overlapping(spans, [("2026-05-09", "2026-05-11")]) == ["2026-05-10 2026-05-10"]
+}
+
+test "another stay or gap can make the date of bonding out an overlap" {
+  first = stay("2026-05-01", "2026-05-10", ["A"])
+  bond = ("2026-05-10", "2026-05-11")
+  expect overlapping([first, stay("2026-05-10", "", ["A"])], [bond]) == ["2026-05-10 2026-05-11"]
+  expect overlapping([first], [bond, ("2026-05-09", "2026-05-10")]) == ["2026-05-09 2026-05-10"]
+}
+
+test "an open stay covers the hearing date, which isn't a release, and no later one" {
+  spans = [stay("2026-05-01", "", ["A"])]
+  expect overlapping(spans, [("2026-06-01", "9999-12-31")]) == ["2026-06-01 2026-06-01"]
+  expect overlapping(spans, [("2026-06-02", "9999-12-31")]) == []
+}
+
+expect overlapping([], [("2026-05-01", "2026-06-01")]) == []

@@ -131,6 +131,14 @@ test "the judge is told of the opposite order exactly when it ends custody soone
   }
 }
 
+test "an explained gap changes nothing but the flags for gaps and overlaps" (seed: u64) {
+  entered = drawn_docket(seed)
+  sheet = prepare(entered)
+  without = prepare(Docket { ..entered, explained_gaps: [] })
+  expect sheet.cases == without.cases and sheet.days == without.days
+  expect sheet.sooner_in_opposite_order == without.sooner_in_opposite_order
+}
+
 test "a case with no rival takes its earliest days" (seed: u64) {
   var entered = drawn_docket(seed)
   entered.rules.shared_credit = :each_concurrent

@@ -40,6 +40,10 @@ fn flags(sheet: Worksheet) -> Text {
     lines.add("Unexplained gap in custody: {dates(gap.from, gap.to)}.\n")
   }
 
+  for overlap in sheet.overlaps {
+    lines.add("Custody overlaps an explained gap: {dates(overlap.from, overlap.to)}.\n")
+  }
+
   if sheet.sooner_in_opposite_order is some(date) {
     lines.add("Crediting the cases in the opposite order would end custody sooner, on {date}.\n")
   }

@@ -95,6 +95,7 @@ pub fn prepare(entered: Docket) -> Worksheet fails docket.Problem {
     cases,
     days,
     unexplained_gaps: gaps.unexplained(entered),
+    overlaps: gaps.overlaps(entered),
     sooner_in_opposite_order: sooner_in_opposite_order(entered, credits.limits, cases),
   }
 }

@@ -157,3 +157,8 @@ test "the order doesn't change when a single chain ends" {
     sentenced("B", 60, ["A"]),
   ])).sooner_in_opposite_order is none
 }
+
+test "JSON that was written with no overlaps field still reads" {
+  expect json.decode<Worksheet>(`{"cases":[],"days":[],"unexplained_gaps":[]}`)
+    == prepare(docket_of([], []))
+}

@@ -12,5 +12,6 @@ cat > src/sample.tests <<'END'
 const example: [u8] = embed "rivera.json"
 
 expect credits(example) == ["CR-101: 30 days", "CR-102: 40 days", "CR-103: 28 days", "TR-7: 0 days"]
+expect credit.prepare(Docket.read(example)).overlaps == []
 END
 stet test src/sample.stet
