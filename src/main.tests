@@ -70,3 +70,24 @@ test "bonding out and coming back raise no flag" with scenarios {
     expect_golden("--json -", "furlough")
   })
 }
+
+test "a booking more than 100 years before the hearing is refused" with scenarios {
+  mistyped = `{"defendant": "Pat Doe", "hearing": "2026-03-01",`
+    + `"cases": [{"number": "A", "sentence": {"term": {"months": 6}}}],`
+    + `"custody": [{"jail": "County", "from": "0026-02-01", "held_on": ["A"]}]}`
+  just_over = `{"defendant": "Pat Doe", "hearing": "2026-01-01",`
+    + `"cases": [{"number": "A", "sentence": {"term": {"days": 30}}}],`
+    + `"custody": [{"jail": "County", "from": "2025-12-20", "held_on": ["A"]},`
+    + `{"jail": "County", "from": "1925-12-31", "to": "1926-01-02", "held_on": ["A"]}]}`
+  (input, at) = each((mistyped, 0), (just_over, 1))
+  with_tool(() => {
+    expect run_command("-", input: input) == CommandResult {
+      exit_code: 1,
+      stderr: "credit: custody[{at}] begins more than 100 years before the hearing\n",
+    }
+  })
+}
+
+test "all of the hundredth year before the hearing's is accepted" with scenarios {
+  with_tool(() => expect_golden("-", "oldest-booking"))
+}
