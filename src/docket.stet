@@ -118,6 +118,7 @@ spec fn Docket.is_valid_span(self, span: Span) -> Bool {
     any case in @cases { case.number == number }
   })
     and @is_valid_stamp(span.from)
+    and @hearing.year - span.from.date.year <= 100
     and if span.to is some(release) { @is_valid_stamp(release) and is_in_order(span.from, release) }
 }
 

@@ -48,6 +48,11 @@ pub fn prepare(entered: Docket) -> Worksheet fails docket.Problem {
     every day in result.days { accounts_for(day, entered) }
   }
 
+  // Whatever was mistyped, no worksheet reaches back more than a hundred years.
+  claim if succeeds {
+    every day in result.days { day.date.year >= entered.hearing.year - 100 }
+  }
+
   claim if succeeds { credits_only_the_past(result.days, entered) }
   claim if succeeds { adds_up(result.cases, result.days) }
   claim if succeeds { is_scheduled(result.cases, entered) }
