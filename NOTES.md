@@ -38,6 +38,8 @@ SPEC.md is a short brief, so these were decided without the owner. A court shoul
 10. Every overlap of a stay and an explained gap, as README.md defines it, is flagged exactly once, and
     no other date is flagged as one.
 11. An explained gap never changes a credit or an end date.
+12. A docket is refused for just the reasons in README.md. One is a booking whose year is more than 100
+    before the hearing's.
 
 ## Other rules
 - A case takes its earliest days first, and gives up its latest in a trade.

@@ -24,6 +24,10 @@ Start from [examples/rivera.json](examples/rivera.json).
 | `excluded` | Optional. The same, for dates that earn no credit, such as those spent on an older sentence. |
 | `rules` | Optional. See below, where the first choice of each is the default. |
 
+A stay is refused if the hearing's year less its booking's year is over 100. For a hearing in 2026, all
+of 1926 is accepted and all of 1925 is refused. That catches 0026 for 2026, but **a nearer slip, such as
+2016, isn't caught**. Explained gaps and excluded periods have no such limit.
+
 | Rule | Choices |
 |-|-|
 | `partial_days` | `"any_part"` of a date counts as a day. `"overnight"` counts it if the defendant was still held when it ended. `{"minimum_hours": 8}` counts it with that many hours in custody, and needs times on every stay. A date with a release from one jail and a booking into another is never dropped as partial. |
@@ -62,11 +66,12 @@ pub fn credits(source: [u8]) -> List<Text> {
 ## What's proved
 `prepare` refuses a docket exactly if a case is listed twice, a sentence follows anything but a sentence
 above it, a term would reach the end of 9999, or a stay names an unknown case, ends before it begins, has
-a date after the hearing or lacks times that the rules need. Other contradictions are accepted, such as a
-stay during time on bond. Of every worksheet that it returns:
+a date after the hearing, is booked beyond the limit of 100 years or lacks times that the rules need.
+Other contradictions are accepted, such as a stay during time on bond, which is flagged. Of every
+worksheet that it returns:
 - No day is credited to two sentences along a chain, or to any two cases under `one_case`.
 - Each date from the first booking to the hearing appears once, however many jails it was spent in,
-  and no other date does.
+  and no other date does. None is beyond the limit of 100 years.
 - Each day held on a case is credited to it or has a reason, and the reason is true.
 - A date is dropped as a partial day only if the court's rule drops it, and such a date is never
   credited. The date of a transfer, or one in the middle of a stay, is never dropped that way.

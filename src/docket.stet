@@ -68,6 +68,9 @@ pub fn CreditOrder.puts_before(self, a: Int, b: Int) -> Bool {
   }
 }
 
+// An older booking is taken for a mistyped year. Only the years' numbers are compared.
+const max_years_before_hearing = 100
+
 // Why no worksheet can be made. A span is given by its position in `custody`.
 pub type Problem =
   | repeated_case(Text)
@@ -75,6 +78,7 @@ pub type Problem =
   | unknown_case(span: Size, number: Text)
   | released_before_booking(span: Size)
   | after_hearing(span: Size)
+  | booked_too_long_ago(span: Size)
   | needs_times(span: Size)
   | past_the_calendar(Text)
 
@@ -88,6 +92,8 @@ pub Problem is Shown {
       :released_before_booking(span) => "custody[{span}] ends before it begins"
       :after_hearing(span) =>
         "custody[{span}] has a date after the hearing (leave out \"to\" if still held)"
+      :booked_too_long_ago(span) =>
+        "custody[{span}] begins more than {max_years_before_hearing} years before the hearing"
       :needs_times(span) => "custody[{span}] needs times of day, since the rules count hours"
       :past_the_calendar(number) => "case {number} would run to the end of the year 9999 or later"
     }
@@ -163,6 +169,10 @@ fn Docket.check_span(self, span: Span, at: Size) {
   }
 
   @check_stamp(span.from, at)
+  if @hearing.year - span.from.date.year > max_years_before_hearing {
+    fail Problem.booked_too_long_ago(at)
+  }
+
   release = span.to else return
   @check_stamp(release, at)
   if release.is_before(span.from) { fail Problem.released_before_booking(at) }

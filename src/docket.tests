@@ -1,4 +1,4 @@
-import ./samples { docket_of, sentenced, stay }
+import ./samples { docket_of, period, sentenced, stay }
 
 const entered = `{"defendant": "Pat Doe", "hearing": "2026-06-01",`
   + `"rules": {"partial_days": {"minimum_hours": 8}},`
@@ -49,6 +49,14 @@ test "a stay names a known case, runs forward and stops by the hearing" {
   check_stay("2026-06-01 10:00", "2026-06-01")
 }
 
+test "the limit of 100 years goes by the years' numbers, and is only for stays" {
+  check_stay("1926-01-01", "")
+  expect check_stay("1925-12-31", each("", "2026-05-01")) fails :booked_too_long_ago(0)
+
+  always = period("0000-01-01", "9999-12-31", "mistyped")
+  Docket { ..docket_of([], []), explained_gaps: [always], excluded: [always] }.check()
+}
+
 test "hours are never guessed" {
   rules = Rules { partial_days: :minimum_hours(8) }
   expect check_stay("2026-05-01", "", rules: rules) fails :needs_times(0)
@@ -62,6 +70,7 @@ test "each refusal names the entry that's at fault" {
     (Problem.unknown_case(2, "A"), "custody[2] is held on A, which isn't"),
     (Problem.released_before_booking(2), "custody[2] ends before it begins"),
     (Problem.after_hearing(2), "custody[2] has a date after the hearing"),
+    (Problem.booked_too_long_ago(2), "custody[2] begins more than 100 years before the hearing"),
     (Problem.needs_times(2), "custody[2] needs times of day"),
     (Problem.past_the_calendar("A"), "case A would run to the end of the year 9999"),
   )

@@ -37,11 +37,20 @@ done
 END
 grep -Fx 'In custody: 366 days (365 credited, 1 not credited)' out
 
-# The longest stay that the calendar has room for.
+# The longest stay that's accepted, during the longest gap that the calendar has room for.
 cat > longest.json <<END
 {"defendant": "Pat Doe", "hearing": "9999-12-30",
  "cases": [{"number": "A", "sentence": {"term": {"days": 1}}}],
- "custody": [{"jail": "County", "from": "0000-01-01", "held_on": ["A"]}]}
+ "custody": [{"jail": "County", "from": "9899-01-01", "held_on": ["A"]}],
+ "explained_gaps": [{"from": "0000-01-01", "to": "9999-12-31", "reason": "on bond"}]}
 END
 "$PROGRAM" longest.json > out
-grep -Fx 'In custody: 3,652,424 days (1 credited, 3,652,423 not credited)' out
+grep -Fx 'In custody: 36,888 days (1 credited, 36,887 not credited)' out
+grep -Fx 'Custody overlaps an explained gap: 9899-01-01 to 9999-12-30 (36,888 days).' out
+
+# The longest stay that the calendar has room for is refused.
+status=0
+sed 's/9899-01-01/0000-01-01/' longest.json | "$PROGRAM" - > out 2> errors || status=$?
+[ "$status" -eq 1 ]
+[ ! -s out ]
+grep -Fx 'credit: custody[0] begins more than 100 years before the hearing' errors
