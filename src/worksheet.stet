@@ -96,11 +96,13 @@ pub fn prepare(entered: Docket) -> Worksheet fails docket.Problem {
 
   cases = case_lines(entered, credits)
   proof dates_agree(cases, entered)
+  overlaps = gaps.overlaps(entered)
+  proof credit_while_out_is_flagged(days, overlaps, entered)
   Worksheet {
     cases,
     days,
     unexplained_gaps: gaps.unexplained(entered),
-    overlaps: gaps.overlaps(entered),
+    overlaps,
     sooner_in_opposite_order: sooner_in_opposite_order(entered, credits.limits, cases),
   }
 }

@@ -43,3 +43,9 @@ proof fn waits_for_chain(slots: [Slot], cases: [docket.Case], later: Int, earlie
     waits_for_chain(slots, cases, link, earlier)
   }
 }
+
+proof fn credit_while_out_is_flagged(days: [DayLine], overlaps: [Gap], entered: Docket) {
+  require every day in days { day.date <= entered.hearing and accounts_for(day, entered) }
+  require every date: Date { is_flagged(overlaps, date) == is_overlap(entered, date) }
+  claim flags_credit_while_out(days, overlaps, entered)
+}
