@@ -89,6 +89,7 @@ worksheet that it returns:
   explanation or exclusion covers it. Each gap is flagged once, at its full length.
 - A date is flagged as an overlap exactly if it is one. Each run of them is flagged once, at its full
   length and in date order. No date between an explained gap's first and last is credited without a flag.
+- Adding, removing or changing an explained gap never changes a case's credit or its dates.
 
 The proofs begin at a `Docket` and end at a `Worksheet`, and they cover the calls that return. They take
 the calendar from Stet's `time`, and leave it to `unicode.name_key` to say if two jails are the same.
@@ -98,7 +99,6 @@ the calendar from Stet's `time`, and leave it to `unicode.name_key` to say if tw
 - The printed text and JSON. Drawn dockets are printed and read back, and their rows, counts, dates and
   flags are compared with the worksheet. Each date from the first booking up to the hearing has to be
   on the page.
-- That an explained gap never changes a credit or an end date.
 - That the opposite order is flagged whenever it ends custody sooner, and with that order's final date.
 - That no docket causes a panic or an endless search. A few conditions that should always hold, such
   as that credit never pushes a sentence off the calendar, are checked as it runs.

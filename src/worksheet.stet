@@ -107,6 +107,12 @@ pub fn prepare(entered: Docket) -> Worksheet fails docket.Problem {
   }
 }
 
+// An explained gap never changes a credit or an end date.
+pub proof fn explained_gaps_change_no_case(entered: Docket, explained_gaps: List<docket.Period>) {
+  spec other = Docket { ..entered, explained_gaps }
+  claim if prepare(entered) returns a and prepare(other) returns b { a.cases == b.cases }
+}
+
 // The last date that any sentence runs to, or none if there are no sentences.
 pub fn Worksheet.final_date(self) -> Date? {
   claim is_latest_end(result, @cases)
