@@ -6,18 +6,6 @@ SPEC.md is a short brief, so these were decided without the owner. A court shoul
 - **Can a case have several sentences?** Here it has at most one. Enter each count as its own case.
 - **Does spare credit pass to a consecutive sentence on a case that the defendant wasn't held on?**
   Here it doesn't. The spare days are listed as not credited.
-- **Does a transfer date count even if the partial-day rule would drop it?** Here it always counts,
-  since SPEC.md makes no exception.
-- **Are two stays in one jail on neighboring dates a single stay?** Here they aren't. So under
-  `overnight`, one that ends on May 10 and one that begins on May 11 lose May 10.
-- **Is the time from the last release to the hearing a gap?** Here it is, since a missing booking
-  there would cost the defendant days.
-- **How long is a consecutive term of months or years?** Here it's measured on the calendar from where
-  it would begin with no credit. Measuring from where it really begins can differ by a few days.
-- **Should a term be measured from the booking?** Here it's measured from the hearing. So someone who's
-  held for all of February, and given a month on March 1, still has three days to serve.
-- **Should shared days go wherever they end custody soonest?** Here they follow the court's credit
-  order, and the judge gets a flag if the opposite order would end it sooner.
 - **Where chains branch, must every day that some assignment could credit be credited?** Here it needn't
   be, since an exact search could take too long on a large docket. Say that A and B are 60 days each, C
   is 30 after both, D is 30 after C and E is 30 after D, and that five stays of 30 days were held on ADE,
@@ -38,10 +26,16 @@ SPEC.md is a short brief, so these were decided without the owner. A court shoul
 10. Every overlap of a stay and an explained gap, as README.md defines it, is flagged exactly once, and
     no other date is flagged as one.
 11. An explained gap never changes a credit or an end date.
-12. A docket is refused for just the reasons in README.md. One is a booking whose year is more than 100
-    before the hearing's.
+12. Once it's read, a docket is refused for just the reasons in README.md. One is a booking whose year is
+    more than 100 before the hearing's.
 
 ## Other rules
+- A transfer date is never dropped as partial.
+- The time from the last release to the hearing is a gap.
+- Each `to` is a release, even if the same jail books the defendant on the next date.
+- Months and years are measured from where the sentence would begin with no credit, never from the
+  booking.
+- Shared days follow the court's credit order, even if another order would end custody sooner.
 - A case takes its earliest days first, and gives up its latest in a trade.
 - The partial-day rule looks at a date's custody in all jails and on all cases together. If the date
   counts, it counts for every case that was held on during any of it.

@@ -24,6 +24,14 @@ Start from [examples/rivera.json](examples/rivera.json).
 | `excluded` | Optional. The same, for dates that earn no credit, such as those spent on an older sentence. |
 | `rules` | Optional. See below, where the first choice of each is the default. |
 
+Each `to` is a release, even if the same jail books the defendant on the next date. **Under `overnight`,
+that costs a day:** a stay that ends on May 10 and another that begins on May 11 lose May 10. So enter
+unbroken time in one jail as one stay.
+
+Months and years are measured from where the sentence would begin with no credit, never from the booking.
+Someone who's held for all of February 2026, and given a month on March 1, has 28 days of credit against
+a term of 31, and three days left to serve.
+
 A stay is refused if the hearing's year less its booking's year is over 100. For a hearing in 2026, all
 of 1926 is accepted and all of 1925 is refused. That catches 0026 for 2026, but **a nearer slip, such as
 2016, isn't caught**. Explained gaps and excluded periods have no such limit.

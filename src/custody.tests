@@ -48,6 +48,11 @@ test "a return to the same jail isn't a transfer, but its hours add up" {
   expect counted(spans, :minimum_hours(3)) == []
 }
 
+test "a release is one even if the same jail books the defendant on the next date" {
+  spans = [stay("2026-05-09", "2026-05-10", ["A"]), stay("2026-05-11", "2026-05-12", ["A"])]
+  expect counted(spans, :overnight) == [9, 11]
+}
+
 test "hours that are recorded twice count once" {
   span = stay("2026-05-02 01:00", "2026-05-02 06:00", ["A"])
   expect counted([span, span], :minimum_hours(8)) == []

@@ -53,6 +53,12 @@ test "credit doesn't change how long a consecutive month is" {
   expect sheet.cases[1].term_days == 31
 }
 
+test "all of February in custody doesn't cover a month that's imposed on March 1" {
+  month = Case { number: "A", sentence: docket.Sentence { term: docket.Term { months: 1 } } }
+  entered = docket_of([month], [stay("2026-02-01", "", ["A"])])
+  expect summary(Docket { ..entered, hearing: date("2026-03-01") }) == ["A 28 2026-03-03"]
+}
+
 test "a transfer from one case's jail to another's is one day along a chain" {
   spans = [
     stay("2026-05-01", "2026-05-03", ["A"], jail: "City"),
