@@ -57,6 +57,8 @@ pub fn term_days(entered: Docket) -> List<Size> {
   var slots = List<Slot>()
   for at, case in entered.cases {
     invariant slots.size == at
+
+    // No sentence so far runs off the calendar.
     invariant every done in 0..at {
       ends_in_time(entered.cases[done], first_day(entered) + full_wait(entered, done, done))
     }

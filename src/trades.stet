@@ -108,6 +108,8 @@ fn after_trade(credits: Ledger, edit search: Search, case: Size, day: Size) -> L
   take_from_rivals(edit traded, case, day)
   for rival, total in credits.totals {
     invariant traded.limits == credits.limits
+
+    // Each rival so far has won back what the trade took from it.
     invariant every done in 0..rival { traded.totals[done] >= credits.totals[done] }
 
     while traded.totals[rival] < total {
