@@ -1,26 +1,19 @@
 # Notes
 
 ## Open questions
-SPEC.md is a short brief, so these were decided without the owner. A court should confirm them.
-
-- **Can a case have several sentences?** Here it has at most one. Enter each count as its own case.
-- **Does spare credit pass to a consecutive sentence on a case that the defendant wasn't held on?**
-  Here it doesn't. The spare days are listed as not credited.
-- **Where chains branch, must every day that some assignment could credit be credited?** Here it needn't
-  be, since an exact search could take too long on a large docket. Say that A and B are 60 days each, C
-  is 30 after both, D is 30 after C and E is 30 after D, and that five stays of 30 days were held on ADE,
-  ACDE, BCE, ABE and ABCDE. E gets 15 days, though it could have 30 at no cost to the others.
-- **Are good time, parole, suspended terms and life terms wanted?** They're left out.
+None.
 
 ## Rules that must always hold
-1. A day is never credited twice along a chain of consecutive sentences.
+1. A day is never credited twice along a chain of consecutive sentences, or to two cases under
+   `one_case`, whether it's carried or not.
 2. A transfer between jails on one date counts as one day: not two, and not none.
 3. Every day held on a case is either credited to it, or listed with the true reason it couldn't be.
-4. A case is credited only with days held on it, and never with more than its term.
+4. A case is credited only with days held on it or carried to it, and never with more than its term.
 5. A sentence runs for its term less its credit, and starts as soon as those it follows have ended.
 6. Every date from the first booking up to the hearing is printed as in custody, explained, excluded or
    flagged.
 7. A case that's short of its term loses a day only to a case that's ahead of it in the court's order.
+   A day that it's only offered may also be lost to another case's own credit.
 8. No date is credited that's after the hearing, or is the first day of the sentences.
 9. The printed worksheet has the same rows, counts and dates as the one that was prepared.
 10. Every overlap of a stay and an explained gap, as README.md defines it, is flagged exactly once, and
@@ -28,8 +21,22 @@ SPEC.md is a short brief, so these were decided without the owner. A court shoul
 11. An explained gap never changes a credit or an end date.
 12. Once it's read, a docket is refused for just the reasons in README.md. One is a booking whose year is
     more than 100 before the hearing's.
+13. Carrying never changes a sentence's own days, and never makes one end later than with no carrying.
+14. A day is carried only if it was offered, and never from before the offense. Every other offer is
+    listed with its true reason.
+15. A date is flagged as spare exactly if it's spare on some case, no case got it, and some sentence
+    still has days left and no offense date after it.
 
 ## Other rules
+- A case has at most one sentence. Each count is entered as its own case.
+- Spare days pass to another sentence only by `carry_from` or `along_chain`.
+- If an offered day counts toward several cases that can't share it with the receiver, the reason names
+  one that was held on that date, before one that it was carried to.
+- Where chains branch, the search for trades needn't be exact, since that could take too long on a large
+  docket. Say that A and B are 60 days each, C is 30 after both, D is 30 after C and E is 30 after D, and
+  that five stays of 30 days were held on ADE, ACDE, BCE, ABE and ABCDE. E gets 15 days, though it could
+  have 30 at no cost to the others.
+- Good time, parole, suspended terms and life terms are left out.
 - A transfer date is never dropped as partial.
 - The time from the last release to the hearing is a gap.
 - Each `to` is a release, even if the same jail books the defendant on the next date.
