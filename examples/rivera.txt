@@ -6,6 +6,7 @@ Final date: 2026-10-22
 
 FOR THE JUDGE
 Unexplained gap in custody: 2026-04-23 to 2026-05-03 (11 days).
+Spare days that an order could carry over: 2026-04-20 to 2026-04-22 (3 days).
 
 SENTENCES
 Case    Sentence               Days  Credit  Left  Begins       Ends

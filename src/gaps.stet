@@ -4,7 +4,7 @@ import time { Date }
 import ./custody { is_in_calendar, touches }
 import ./docket { Docket, Period, Span }
 
-// A run of dates that's flagged, as unexplained or as an overlap. Both ends are included.
+// A run of dates that's flagged as unexplained, as an overlap or as spare. Both ends are included.
 pub data Gap { from: Date, to: Date }
 
 pub spec fn is_flagged(gaps: [Gap], date: Date) -> Bool {
@@ -78,7 +78,7 @@ fn is_leaving_or_returning(date: Date, span: Span, period: Period) -> Bool {
 }
 
 // Makes one gap of each run of neighboring dates.
-fn join(dates: [Date]) -> List<Gap> {
+pub fn join(dates: [Date]) -> List<Gap> {
   proved require every at in 1..dates.size { dates[at - 1] < dates[at] }
   claim are_apart(result)
   claim every date: Date { is_flagged(result, date) == dates.has(date) }

@@ -71,6 +71,11 @@ pub fn Ledger.wants(self, case: Size, day: Size) -> Bool {
   @limits.is_eligible[day][case] and not @holders[day].has(case)
 }
 
+// Whether the case has no use for this day, since it has no sentence or other days cover its term.
+pub fn Ledger.is_spare(self, case: Size, day: Size) -> Bool {
+  @wants(case, day) and not @has_room(case)
+}
+
 // A case that has this day, and can't share it with `case`.
 pub fn Ledger.rival_on(self, case: Size, day: Size) -> Size? {
   @holders[day].first_where(holder => @limits.is_rival[case][holder])

@@ -66,6 +66,10 @@ test "the judge is shown each flag, explanation and exclusion, and no others" (s
     flags.push("Custody overlaps an explained gap: {stretch(overlap.from, overlap.to)}.")
   }
 
+  for run in sheet.unused_days {
+    flags.push("Spare days that an order could carry over: {stretch(run.from, run.to)}.")
+  }
+
   if sheet.sooner_in_opposite_order is some(sooner) {
     flags.push("Crediting the cases in the opposite order would end custody sooner, on {sooner}.")
   }

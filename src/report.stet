@@ -44,6 +44,10 @@ fn flags(sheet: Worksheet) -> Text {
     lines.add("Custody overlaps an explained gap: {dates(overlap.from, overlap.to)}.\n")
   }
 
+  for run in sheet.unused_days {
+    lines.add("Spare days that an order could carry over: {dates(run.from, run.to)}.\n")
+  }
+
   if sheet.sooner_in_opposite_order is some(date) {
     lines.add("Crediting the cases in the opposite order would end custody sooner, on {date}.\n")
   }

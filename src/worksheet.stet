@@ -16,6 +16,7 @@ pub data Worksheet {
   days: List<DayLine>,    // Every date from the first booking to the hearing.
   unexplained_gaps: List<Gap>,
   overlaps: List<Gap> = [],         // Custody during an explained gap. Older JSON lacks this field.
+  unused_days: List<Gap> = [],      // Spare days that an order could carry over. It lacks this too.
   sooner_in_opposite_order: Date?,  // The final date by the other credit order, if it's earlier.
 }
 
@@ -82,6 +83,15 @@ pub fn prepare(entered: Docket) -> Worksheet fails docket.Problem {
     flags_credit_while_out(result.days, result.overlaps, entered)
   }
 
+  claim if succeeds { gaps.are_apart(result.unused_days) }
+  claim if succeeds {
+    every date: Date {
+      is_flagged(result.unused_days, date) == any day in result.days {
+        day.date == date and could_be_carried(day, result.cases, entered)
+      }
+    }
+  }
+
   entered.check()
   calendar = custody.calendar(entered)
   credits = assignment.assign(limits_of(entered, calendar), entered.rules.credit_order)
@@ -103,6 +113,7 @@ pub fn prepare(entered: Docket) -> Worksheet fails docket.Problem {
     days,
     unexplained_gaps: gaps.unexplained(entered),
     overlaps,
+    unused_days: unused_days(credits, days, cases),
     sooner_in_opposite_order: sooner_in_opposite_order(entered, credits.limits, cases),
   }
 }
@@ -145,6 +156,33 @@ fn sooner_in_opposite_order(entered: Docket, limits: Limits, lines: [CaseLine]) 
   opposite = assignment.assign(limits, entered.rules.credit_order.opposite())
   would_end = try latest_end(case_lines(entered, opposite))
   if would_end < ends { would_end } else { none }
+}
+
+// The judge should know of days that went to no case, while a sentence could still use them.
+fn unused_days(credits: Ledger, days: [DayLine], lines: [CaseLine]) -> List<Gap> {
+  var dates = List<Date>()
+  for at, day in days {
+    if not day.outcomes.has(:credited)
+        and any case in 0..lines.size { credits.is_spare(case, at) }
+        and lines.any(line => line.slot.days > 0) {
+      dates.push(day.date)
+    }
+  }
+
+  gaps.join(dates)
+}
+
+// The date is spare on some case and no case got it, though some sentence has days left.
+spec fn could_be_carried(day: DayLine, lines: [CaseLine], entered: Docket) -> Bool {
+  (any at in 0..day.outcomes.size { is_spare(day, at, entered) })
+    and not day.outcomes.has(:credited)
+    and any line in lines { line.slot.days > 0 }
+}
+
+// The date could earn credit and was held on this case, which has no use for it.
+spec fn is_spare(day: DayLine, at: Int, entered: Docket) -> Bool {
+  earns_credit(entered, day.date)
+    and day.outcomes.get(at) is some(:not_credited(:no_sentence | :term_covered))
 }
 
 // The dates are in order, and are just those from the first booking to the hearing.

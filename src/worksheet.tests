@@ -164,7 +164,41 @@ test "the order doesn't change when a single chain ends" {
   ])).sooner_in_opposite_order is none
 }
 
-test "JSON that was written with no overlaps field still reads" {
-  expect json.decode<Worksheet>(`{"cases":[],"days":[],"unexplained_gaps":[]}`)
-    == prepare(docket_of([], []))
+test "JSON that was written with no overlaps or unused_days field still reads" {
+  expect json.decode<Worksheet>(
+    each(
+      `{"cases":[],"days":[],"unexplained_gaps":[]}`,
+      `{"cases":[],"days":[],"unexplained_gaps":[],"overlaps":[]}`,
+    )
+  ) == prepare(docket_of([], []))
+}
+
+fn unused(entered: Docket) -> List<Text> {
+  prepare(entered).unused_days.map(run => "{run.from} {run.to}")
+}
+
+test "days beyond a term are flagged, while another sentence has days left" {
+  spans = [stay("2026-01-05", "", ["A"])]
+  expect unused(docket_of([sentenced("A", 30), sentenced("B", 184, ["A"])], spans))
+    == ["2026-02-04 2026-05-31"]
+  expect unused(docket_of([sentenced("A", 30), Case { number: "B" }], spans)) == []
+}
+
+test "a date on a dismissed case is flagged, unless it earns nothing or another case got it" {
+  var entered = docket_of(
+    [Case { number: "A" }, sentenced("B", 30)],
+    [
+      stay("2026-05-01", "2026-05-10", ["A"]),
+      stay("2026-05-06", "2026-05-07", ["B"]),
+      stay("2026-05-31", "", ["A"]),
+    ],
+    Rules { partial_days: :overnight },
+  )
+  entered.excluded.push(period("2026-05-03", "2026-05-03", "contempt"))
+  expect unused(entered) == [
+    "2026-05-01 2026-05-02",
+    "2026-05-04 2026-05-05",
+    "2026-05-08 2026-05-09",
+    "2026-05-31 2026-05-31",
+  ]
 }
