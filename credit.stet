@@ -42,6 +42,8 @@ pub type Slot = schedule.Slot
 pub type DayLine = worksheet.DayLine
 pub type Outcome = worksheet.Outcome
 pub type Reason = worksheet.Reason
+pub type NotCarried = worksheet.NotCarried
+pub type NotCarriedReason = worksheet.NotCarriedReason
 pub type Bar = custody.Bar
 pub type Gap = gaps.Gap
 pub type Problem = docket.Problem

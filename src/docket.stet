@@ -21,7 +21,11 @@ pub type Name = Text where not it.is_blank(), "can't be blank"
 pub data Case { number: Name, sentence: Sentence? = none }
 
 // A sentence runs together with the others, except as `consecutive_to` says.
-pub data Sentence { term: Term, consecutive_to: List<Name> = [] }
+pub data Sentence {
+  term: Term,
+  consecutive_to: List<Name> = [],
+  carry_from: List<Name> = [],  // The cases whose spare days the judge orders carried to it.
+}
 
 pub data Term { years: Size = 0, months: Size = 0, days: Size = 0 }
   where years > 0 or months > 0 or days > 0, "must be at least one day"
@@ -75,6 +79,7 @@ const max_years_before_hearing = 100
 pub type Problem =
   | repeated_case(Text)
   | follows_no_earlier_sentence(number: Text, followed: Text)
+  | carries_from_no_other_case(number: Text, source: Text)
   | unknown_case(span: Size, number: Text)
   | released_before_booking(span: Size)
   | after_hearing(span: Size)
@@ -88,6 +93,8 @@ pub Problem is Shown {
       :repeated_case(number) => "case {number} is listed twice"
       :follows_no_earlier_sentence(number, followed) =>
         "case {number} is consecutive to {followed}, which isn't a sentenced case listed above it"
+      :carries_from_no_other_case(number, source) =>
+        "case {number} carries from {source}, which isn't another case in cases"
       :unknown_case(span, number) => "custody[{span}] is held on {number}, which isn't in cases"
       :released_before_booking(span) => "custody[{span}] ends before it begins"
       :after_hearing(span) =>
@@ -107,6 +114,7 @@ pub spec fn Docket.is_consistent(self) -> Bool {
   opaque
 
   (every at, case in @cases { is_valid_case(case, @cases[..at]) })
+    and (every case in @cases { @is_valid_carrying(case) })
     and every span in @custody { @is_valid_span(span) }
 }
 
@@ -117,6 +125,14 @@ spec fn is_valid_case(case: Case, above: [Case]) -> Bool {
         any other in above { other.number == followed and other.sentence is not none }
       }
     }
+}
+
+spec fn Docket.is_valid_carrying(self, case: Case) -> Bool {
+  if case.sentence is some(sentence) {
+    every source in sentence.carry_from {
+      source != case.number and any other in @cases { other.number == source }
+    }
+  }
 }
 
 spec fn Docket.is_valid_span(self, span: Span) -> Bool {
@@ -145,6 +161,7 @@ pub fn Docket.check(self) fails Problem {
   claim succeeds == @is_consistent()
 
   for at, case in @cases { check_case(case, @cases[..at]) }
+  for case in @cases { @check_carrying(case) }
   for at, span in @custody { @check_span(span, at) }
 }
 
@@ -157,6 +174,17 @@ fn check_case(case: Case, above: [Case]) {
   for followed in sentence.consecutive_to {
     if not above.any(other => other.number == followed and other.sentence is not none) {
       fail Problem.follows_no_earlier_sentence(case.number, followed)
+    }
+  }
+}
+
+fn Docket.check_carrying(self, case: Case) {
+  claim succeeds == @is_valid_carrying(case)
+
+  sentence = case.sentence else return
+  for source in sentence.carry_from {
+    if source == case.number or not @cases.any(other => other.number == source) {
+      fail Problem.carries_from_no_other_case(case.number, source)
     }
   }
 }

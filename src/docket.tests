@@ -36,6 +36,16 @@ test "a sentence can't follow itself, a later one, an unsentenced case or an unk
   expect docket_of(cases, []).check() fails :follows_no_earlier_sentence("B", _)
 }
 
+test "a sentence can carry from any case in the docket but its own" {
+  above = Case { number: "A" }
+  below = sentenced("C", 1)
+  docket_of([above, sentenced("B", 1, carry_from: ["C", "A", "A"]), below], []).check()
+
+  source = each("B", "a", "Z")
+  expect docket_of([above, sentenced("B", 1, carry_from: ["A", source]), below], [])
+    .check() fails :carries_from_no_other_case("B", _)
+}
+
 fn check_stay(from: Str, to: Str, held_on: Str = "A", rules: Rules = Rules {}) {
   docket_of([sentenced("A", 1)], [stay(from, to, [held_on])], rules).check()
 }
@@ -67,6 +77,7 @@ test "each refusal names the entry that's at fault" {
   (problem, message) = each(
     (Problem.repeated_case("A"), "case A is listed twice"),
     (Problem.follows_no_earlier_sentence("B", "A"), "case B is consecutive to A, which isn't"),
+    (Problem.carries_from_no_other_case("B", "X"), "case B carries from X, which isn't another"),
     (Problem.unknown_case(2, "A"), "custody[2] is held on A, which isn't"),
     (Problem.released_before_booking(2), "custody[2] ends before it begins"),
     (Problem.after_hearing(2), "custody[2] has a date after the hearing"),

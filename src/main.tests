@@ -91,3 +91,23 @@ test "a booking more than 100 years before the hearing is refused" with scenario
 test "all of the hundredth year before the hearing's is accepted" with scenarios {
   with_tool(() => expect_golden("-", "oldest-booking"))
 }
+
+test "spare days are carried by order, shared and traded, after the cases' own days"
+    with scenarios {
+  with_tool(() => {
+    expect_golden("-", "own-days-first")
+    expect_golden("-", "carried-trade")
+  })
+}
+
+test "a sentence that carries from itself is refused" with scenarios {
+  input = `{"defendant": "Pat Doe", "hearing": "2026-06-01",`
+    + `"cases": [{"number": "A", "sentence": {"term": {"days": 30}, "carry_from": ["A"]}}],`
+    + `"custody": [{"jail": "County", "from": "2026-05-01", "held_on": ["A"]}]}`
+  with_tool(() => {
+    expect run_command("-", input: input) == CommandResult {
+      exit_code: 1,
+      stderr: "credit: case A carries from A, which isn't another case in cases\n",
+    }
+  })
+}

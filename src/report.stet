@@ -24,7 +24,7 @@ fn section(title: Str, body: Str) -> Text {
 
 fn heading(entered: Docket, sheet: Worksheet) -> Text {
   held = sheet.days.count(day => day.outcomes.any(outcome => outcome is not :not_held))
-  credited = sheet.days.count(day => day.outcomes.has(:credited))
+  credited = sheet.days.count(day => day.outcomes.any(outcome => outcome.counts()))
 
   var lines = "Defendant:  {printf.replace_control_chars(entered.defendant)}\n"
   lines.add("Hearing:    {entered.hearing}\n")
@@ -83,15 +83,14 @@ fn term_text(term: Term) -> Text {
   parts.join(" ")
 }
 
-// Neighboring dates with the same outcomes share their rows, with one row for each case held on.
-// Only the first has the dates, so that the Days column adds up to the days in custody.
+// Neighboring dates with the same outcomes share their rows. Only the first has the dates, so that
+// the Days column adds up to the days in custody.
 fn days_in_custody(sheet: Worksheet) -> Text {
   var rows = List<List<Text>>()
   for run in sheet.days.chunks_by(day => day.outcomes[..]) {
     var when: List<Text> = ["{run[0].date}", "{run[run.size - 1].date}", "{run.size}"]
-    for case, outcome in run[0].outcomes {
-      words = outcome_text(outcome, sheet.cases) else continue
-      rows.push(when + [sheet.cases[case].number, words])
+    for (held_on, words) in outcome_rows(run[0].outcomes, sheet.cases) {
+      rows.push(when + [sheet.cases[held_on].number, words])
       when = ["", "", ""]
     }
   }
@@ -99,11 +98,29 @@ fn days_in_custody(sheet: Worksheet) -> Text {
   titled_table(["From", "To", "Days", "Held on", "Outcome"], rows, [:left, :left, :right])
 }
 
-fn outcome_text(outcome: Outcome, cases: [CaseLine]) -> Text? {
-  match outcome {
-    :not_held => none
-    :credited => "credited"
-    :not_credited(reason) => "not credited: {reason_text(reason, cases)}"
+// There's a row for each case that the date was held on, and then one for each offer.
+fn outcome_rows(outcomes: [Outcome], cases: [CaseLine]) -> List<(Size, Text)> {
+  var held = List<(Size, Text)>(), offers = List<(Size, Text)>()
+  for case, outcome in outcomes {
+    number = cases[case].number
+    match outcome {
+      :not_held => {}
+      :credited => held.push((case, "credited"))
+      :not_credited(reason) => held.push((case, "not credited: {reason_text(reason, cases)}"))
+      :carried_from(source) => offers.push((source, "carried to {number}"))
+      :not_carried(offer) => offers.push(
+        (offer.from, "not carried to {number}: {not_carried_text(offer.reason, cases)}")
+      )
+    }
+  }
+
+  held + offers
+}
+
+fn not_carried_text(reason: worksheet.NotCarriedReason, cases: [CaseLine]) -> Text {
+  match reason {
+    :term_covered => reason_text(:term_covered, cases)
+    :credited_to(other) => reason_text(:credited_to(other), cases)
   }
 }
 

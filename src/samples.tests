@@ -24,10 +24,14 @@ pub fn period(from: Str, to: Str, reason: Str) -> Period {
   Period { from: date(from), to: date(to), reason }
 }
 
-pub fn sentenced(number: Str, days: Size, follows: [Str] = []) -> Case {
+pub fn sentenced(number: Str, days: Size, follows: [Str] = [], carry_from: [Str] = []) -> Case {
   Case {
     number,
-    sentence: Sentence { term: Term { days }, consecutive_to: follows.map(other => "{other}") },
+    sentence: Sentence {
+      term: Term { days },
+      consecutive_to: follows.map(other => "{other}"),
+      carry_from: carry_from.map(other => "{other}"),
+    },
   }
 }
 

@@ -4,6 +4,7 @@ part proofs/worksheet
 import json { Json }
 import time { Date }
 import ./assignment
+import ./carrying { Credits }
 import ./chains { are_rivals, follows }
 import ./custody { Bar, earns_credit, is_barred, is_in_calendar, was_held }
 import ./docket { Docket }
@@ -34,9 +35,22 @@ pub data CaseLine {
 // There's an outcome for each of the worksheet's cases.
 pub data DayLine { date: Date, outcomes: List<Outcome> }
 
-pub type Outcome = not_held | credited | not_credited(Reason)
+// The last two are for a date that wasn't held on the case, but was offered by another.
+pub type Outcome =
+  | not_held
+  | credited
+  | not_credited(Reason)
+  | carried_from(case: Size)
+  | not_carried(NotCarried)
+
+// Whether the date counts toward the case's term, as its own day or as a carried one.
+pub fn Outcome.counts(self) -> Bool { self is :credited | :carried_from(_) }
 
 pub type Reason = no_sentence | barred(Bar) | term_covered | credited_to(case: Size)
+
+pub data NotCarried { from: Size, reason: NotCarriedReason }
+
+pub type NotCarriedReason = term_covered | credited_to(case: Size)
 
 pub fn prepare(entered: Docket) -> Worksheet fails docket.Problem {
   claim succeeds == (entered.is_consistent() and schedule.fits_the_calendar(entered))
@@ -94,14 +108,14 @@ pub fn prepare(entered: Docket) -> Worksheet fails docket.Problem {
 
   entered.check()
   calendar = custody.calendar(entered)
-  credits = assignment.assign(limits_of(entered, calendar), entered.rules.credit_order)
+  credits = carrying.assign(entered, limits_of(entered, calendar), entered.rules.credit_order)
   days = List.filled_by(calendar.size, day => day_line(entered, calendar[day], credits, day))
 
   // Without this step, the proof of `adds_up` takes a long search.
-  prove every case, total in credits.totals {
+  prove every case, total in credits.own.totals {
     total == days.count(day => day.outcomes.get(case) is some(:credited))
   } by {
-    counts_agree(days, credits.holders, case)
+    counts_agree(days, credits.own.holders, case)
   }
 
   cases = case_lines(entered, credits)
@@ -113,8 +127,8 @@ pub fn prepare(entered: Docket) -> Worksheet fails docket.Problem {
     days,
     unexplained_gaps: gaps.unexplained(entered),
     overlaps,
-    unused_days: unused_days(credits, days, cases),
-    sooner_in_opposite_order: sooner_in_opposite_order(entered, credits.limits, cases),
+    unused_days: unused_days(credits.own, days, cases),
+    sooner_in_opposite_order: sooner_in_opposite_order(entered, credits.own.limits, cases),
   }
 }
 
@@ -153,17 +167,17 @@ fn sooner_in_opposite_order(entered: Docket, limits: Limits, lines: [CaseLine]) 
   }
 
   ends = try latest_end(lines)
-  opposite = assignment.assign(limits, entered.rules.credit_order.opposite())
+  opposite = carrying.assign(entered, limits, entered.rules.credit_order.opposite())
   would_end = try latest_end(case_lines(entered, opposite))
   if would_end < ends { would_end } else { none }
 }
 
 // The judge should know of days that went to no case, while a sentence could still use them.
-fn unused_days(credits: Ledger, days: [DayLine], lines: [CaseLine]) -> List<Gap> {
+fn unused_days(own: Ledger, days: [DayLine], lines: [CaseLine]) -> List<Gap> {
   var dates = List<Date>()
   for at, day in days {
-    if not day.outcomes.has(:credited)
-        and any case in 0..lines.size { credits.is_spare(case, at) }
+    if not day.outcomes.any(outcome => outcome.counts())
+        and any case in 0..lines.size { own.is_spare(case, at) }
         and lines.any(line => line.slot.days > 0) {
       dates.push(day.date)
     }
@@ -175,8 +189,12 @@ fn unused_days(credits: Ledger, days: [DayLine], lines: [CaseLine]) -> List<Gap>
 // The date is spare on some case and no case got it, though some sentence has days left.
 spec fn could_be_carried(day: DayLine, lines: [CaseLine], entered: Docket) -> Bool {
   (any at in 0..day.outcomes.size { is_spare(day, at, entered) })
-    and not day.outcomes.has(:credited)
+    and not has_credit(day)
     and any line in lines { line.slot.days > 0 }
+}
+
+spec fn has_credit(day: DayLine) -> Bool {
+  any outcome in day.outcomes { outcome is :credited | :carried_from(_) }
 }
 
 // The date could earn credit and was held on this case, which has no use for it.
@@ -204,10 +222,11 @@ spec fn lists_each_date_once(days: [DayLine], entered: Docket) -> Bool {
 // only to a rival that's ahead of it in the court's order.
 spec fn accounts_for(day: DayLine, entered: Docket) -> Bool {
   day.outcomes.size == entered.cases.size and every at, outcome in day.outcomes {
-    (outcome is not :not_held) == was_held(entered, entered.cases[at].number, day.date)
+    (outcome is :credited | :not_credited(_))
+        == was_held(entered, entered.cases[at].number, day.date)
       and match outcome {
-        :not_held => true
-        :credited => earns_credit(entered, day.date)
+        :not_held | :not_carried(_) => true
+        :credited | :carried_from(_) => earns_credit(entered, day.date)
         :not_credited(:no_sentence) => entered.cases[at].sentence is none
         :not_credited(:barred(bar)) => is_barred(entered, day.date, bar)
         // `adds_up` says that the term is covered.
@@ -223,7 +242,9 @@ spec fn accounts_for(day: DayLine, entered: Docket) -> Bool {
 spec fn credits_no_chain_twice(day: DayLine, entered: Docket) -> Bool {
   every a, first in day.outcomes {
     every b, second in day.outcomes {
-      if a != b and first is :credited and second is :credited {
+      if a != b
+          and first is :credited | :carried_from(_)
+          and second is :credited | :carried_from(_) {
         not follows(entered.cases, a, b) and entered.rules.shared_credit is :each_concurrent
       }
     }
@@ -233,7 +254,7 @@ spec fn credits_no_chain_twice(day: DayLine, entered: Docket) -> Bool {
 // A stay that's still open earns nothing from the date on which the sentences begin.
 spec fn credits_only_the_past(days: [DayLine], entered: Docket) -> Bool {
   every day in days {
-    if day.outcomes.has(:credited) {
+    if has_credit(day) {
       day.date < entered.hearing
         or (day.date == entered.hearing and entered.rules.credit_hearing_day)
     }
@@ -244,22 +265,27 @@ spec fn credits_only_the_past(days: [DayLine], entered: Docket) -> Bool {
 spec fn flags_credit_while_out(days: [DayLine], overlaps: [Gap], entered: Docket) -> Bool {
   every day in days {
     every period in entered.explained_gaps {
-      if day.outcomes.has(:credited) and period.from < day.date < period.to {
-        is_flagged(overlaps, day.date)
-      }
+      if has_credit(day) and period.from < day.date < period.to { is_flagged(overlaps, day.date) }
     }
   }
 }
 
 spec fn adds_up(lines: [CaseLine], days: [DayLine]) -> Bool {
   every at, line in lines {
-    line.credit == days.count(day => day.outcomes.get(at) is some(:credited))
-      and every day in days {
-        if day.outcomes.get(at) is some(:not_credited(:term_covered)) {
-          line.credit == line.term_days
-        }
+    line.credit == own_days(days, at) + carried_days(days, at) and every day in days {
+      if day.outcomes.get(at) is some(:not_credited(:term_covered)) {
+        own_days(days, at) == line.term_days
       }
+    }
   }
+}
+
+spec fn own_days(days: [DayLine], at: Int) -> Int {
+  days.count(day => day.outcomes.get(at) is some(:credited))
+}
+
+spec fn carried_days(days: [DayLine], at: Int) -> Int {
+  days.count(day => day.outcomes.get(at) is some(:carried_from(_)))
 }
 
 spec fn is_scheduled(lines: [CaseLine], entered: Docket) -> Bool {
@@ -323,20 +349,20 @@ fn limits_of(entered: Docket, calendar: [custody.Day]) -> Limits {
   }
 }
 
-fn case_lines(entered: Docket, credits: Ledger) -> List<CaseLine> {
-  proved require has_cases_of(credits.limits, entered)
+fn case_lines(entered: Docket, credits: Credits) -> List<CaseLine> {
+  proved require has_cases_of(credits.own.limits, entered)
   claim is_scheduled(result, entered)
   claim every at, line in result {
-    line.credit == credits.totals[at] and line.term_days == credits.limits.terms[at]
+    line.credit == credits.total(at) and line.term_days == credits.own.limits.terms[at]
   }
 
-  terms = credits.limits.terms
-  days_left = List.filled_by(terms.size, at => Size(terms[at] - credits.totals[at]))
+  terms = credits.own.limits.terms
+  days_left = List.filled_by(terms.size, at => Size(terms[at] - credits.total(at)))
   slots = schedule.lay_out(entered.cases, days_left)
   List.filled_by(terms.size, at => CaseLine {
     number: entered.cases[at].number,
     term_days: terms[at],
-    credit: credits.totals[at],
+    credit: credits.total(at),
     slot: slots[at],
     begins: schedule.first_date(entered, slots[at]),
     ends: if entered.cases[at].sentence is none {
@@ -347,17 +373,17 @@ fn case_lines(entered: Docket, credits: Ledger) -> List<CaseLine> {
   })
 }
 
-fn day_line(entered: Docket, held: custody.Day, credits: Ledger, day: Size) -> DayLine {
-  proved require custody.describes(held, entered) and has_cases_of(credits.limits, entered)
-  proved require day < credits.holders.size and has_day(credits.limits, day, held)
+fn day_line(entered: Docket, held: custody.Day, credits: Credits, day: Size) -> DayLine {
+  proved require custody.describes(held, entered) and has_cases_of(credits.own.limits, entered)
+  proved require day < credits.own.holders.size and has_day(credits.own.limits, day, held)
   proved require every case in 0..entered.cases.size {
-    assignment.is_settled(credits, case, entered.rules.credit_order)
+    assignment.is_settled(credits.own, case, entered.rules.credit_order)
   }
 
   claim result.date == held.date
   claim every case, outcome in result.outcomes {
-    (outcome is :credited) == credits.holders[day].has(case)
-      and if outcome is :not_credited(:term_covered) { not credits.has_room(case) }
+    (outcome is :credited) == credits.own.holders[day].has(case)
+      and if outcome is :not_credited(:term_covered) { not credits.own.has_room(case) }
   }
 
   claim accounts_for(result, entered) and credits_no_chain_twice(result, entered)
@@ -374,18 +400,29 @@ fn day_line(entered: Docket, held: custody.Day, credits: Ledger, day: Size) -> D
 fn outcome_of(
   entered: Docket,
   held: custody.Day,
-  credits: Ledger,
+  credits: Credits,
   case: Size,
   day: Size,
 ) -> Outcome {
-  if credits.holders[day].has(case) { return :credited }
-  if not held.is_held_on[case] { return :not_held }
+  if credits.own.holders[day].has(case) { return :credited }
+  order = entered.rules.credit_order
+  if not held.is_held_on[case] { return outcome_of_offer(credits, case, day, order) }
   if entered.cases[case].sentence is none { return :not_credited(:no_sentence) }
   if held.bar is some(bar) { return :not_credited(:barred(bar)) }
-  order = entered.rules.credit_order
-  if credits.has_room(case) and credits.rival_ahead_on(case, day, order) is some(rival) {
+  if credits.own.has_room(case) and credits.own.rival_ahead_on(case, day, order) is some(rival) {
     return :not_credited(:credited_to(rival))
   }
 
   :not_credited(:term_covered)
+}
+
+fn outcome_of_offer(credits: Credits, case: Size, day: Size, order: docket.CreditOrder) -> Outcome {
+  from = carrying.offered_by(credits.own, credits.sources[case], case, day) else return :not_held
+  if credits.carried.holders[day].has(case) { return :carried_from(from) }
+  rival = credits.own.rival_on(case, day) else credits.carried.rival_ahead_on(case, day, order)
+  if credits.carried.has_room(case) and rival is some(other) {
+    return :not_carried(NotCarried { from, reason: :credited_to(other) })
+  }
+
+  :not_carried(NotCarried { from, reason: :term_covered })
 }

@@ -202,3 +202,30 @@ test "a date on a dismissed case is flagged, unless it earns nothing or another 
     "2026-05-31 2026-05-31",
   ]
 }
+
+test "an offer names the first source in the docket, and isn't passed on" {
+  cases = [
+    Case { number: "A" },
+    Case { number: "B" },
+    sentenced("C", 1, carry_from: ["B", "A"]),
+    sentenced("D", 9, carry_from: ["C"]),
+  ]
+  days = prepare(both_held(cases)).days
+  expect days[0].outcomes[2..] == [:carried_from(0), :not_held]
+  expect days[1].outcomes[2..]
+    == [:not_carried(NotCarried { from: 0, reason: :term_covered }), :not_held]
+}
+
+test "a day that a case lost to a rival isn't spare while that case has days left" {
+  cases = [sentenced("A", 30), sentenced("B", 30, ["A"]), sentenced("C", 30, carry_from: ["B"])]
+  expect summary(both_held(cases)) == ["A 20 2026-06-10", "B 0 2026-07-10", "C 0 2026-06-30"]
+}
+
+test "a case's own days stay where they are, even if a trade would let a day be carried" {
+  cases = [sentenced("A", 1), sentenced("B", 1, ["A"], ["C"]), Case { number: "C" }]
+  spans = [stay("2026-05-30", "", ["A"]), stay("2026-05-30", "2026-05-30", ["C"])]
+  credit_order = each(docket.CreditOrder.all)
+  sheet = prepare(docket_of(cases, spans, Rules { credit_order }))
+  expect sheet.days[0].outcomes[..2]
+    == [:credited, :not_carried(NotCarried { from: 2, reason: :credited_to(0) })]
+}

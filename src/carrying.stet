@@ -1,0 +1,52 @@
+// Carries spare days over to other sentences, once each case has taken its own days.
+import ./assignment
+import ./docket { Case, CreditOrder, Docket }
+import ./ledger { Ledger, Limits }
+
+// Carried days have a ledger to themselves, so no trade for one can move a case's own days.
+pub data Credits {
+  own: Ledger,
+  sources: List<List<Size>>,  // By case, those that it carries from, in the docket's order.
+  carried: Ledger,            // Its terms are what the cases' own days have left to serve.
+}
+
+pub fn Credits.total(self, case: Size) -> Size { @own.totals[case] + @carried.totals[case] }
+
+pub fn assign(entered: Docket, take limits: Limits, order: CreditOrder) -> Credits {
+  own = assignment.assign(limits, order)
+  sources = sources_by_case(entered)
+  carried = assignment.assign(limits_after(own, sources), order)
+  Credits { own, sources, carried }
+}
+
+fn sources_by_case(entered: Docket) -> List<List<Size>> {
+  entered.cases.map(case => {
+    var found = List<Size>()
+    for source, other in entered.cases {
+      if is_ordered(case, other) { found.push(source) }
+    }
+
+    found
+  })
+}
+
+fn is_ordered(receiver: Case, source: Case) -> Bool {
+  receiver.sentence is some(sentence) and sentence.carry_from.has(source.number)
+}
+
+// The first of a case's sources that this day is spare on, unless it was held on the case itself.
+pub fn offered_by(own: Ledger, sources: [Size], case: Size, day: Size) -> Size? {
+  if own.limits.is_eligible[day][case] { return none }
+  sources.first_where(source => own.is_spare(source, day))
+}
+
+// A case may take a day that it's offered, unless that's one of a rival's own days.
+fn limits_after(own: Ledger, sources: [List<Size>]) -> Limits {
+  Limits {
+    terms: List.filled_by(sources.size, case => Size(own.limits.terms[case] - own.totals[case])),
+    is_eligible: List.filled_by(own.holders.size, day => List.filled_by(sources.size, case => {
+      offered_by(own, sources[case], case, day) is not none and own.rival_on(case, day) is none
+    })),
+    is_rival: own.limits.is_rival,
+  }
+}
