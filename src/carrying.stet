@@ -1,5 +1,6 @@
 // Carries spare days over to other sentences, once each case has taken its own days.
 import ./assignment
+import ./custody { Day }
 import ./docket { Case, CreditOrder, Docket }
 import ./ledger { Ledger, Limits }
 
@@ -12,10 +13,15 @@ pub data Credits {
 
 pub fn Credits.total(self, case: Size) -> Size { @own.totals[case] + @carried.totals[case] }
 
-pub fn assign(entered: Docket, take limits: Limits, order: CreditOrder) -> Credits {
+pub fn assign(
+  entered: Docket,
+  calendar: [Day],
+  take limits: Limits,
+  order: CreditOrder,
+) -> Credits {
   own = assignment.assign(limits, order)
   sources = sources_by_case(entered)
-  carried = assignment.assign(limits_after(own, sources), order)
+  carried = assignment.assign(limits_after(own, sources, entered.cases, calendar), order)
   Credits { own, sources, carried }
 }
 
@@ -40,12 +46,14 @@ pub fn offered_by(own: Ledger, sources: [Size], case: Size, day: Size) -> Size? 
   sources.first_where(source => own.is_spare(source, day))
 }
 
-// A case may take a day that it's offered, unless that's one of a rival's own days.
-fn limits_after(own: Ledger, sources: [List<Size>]) -> Limits {
+// A case may take a day that it's offered, unless it's before its offense or is a rival's own.
+fn limits_after(own: Ledger, sources: [List<Size>], cases: [Case], calendar: [Day]) -> Limits {
   Limits {
     terms: List.filled_by(sources.size, case => Size(own.limits.terms[case] - own.totals[case])),
     is_eligible: List.filled_by(own.holders.size, day => List.filled_by(sources.size, case => {
-      offered_by(own, sources[case], case, day) is not none and own.rival_on(case, day) is none
+      offered_by(own, sources[case], case, day) is not none
+        and not cases[case].is_before_offense(calendar[day].date)
+        and own.rival_on(case, day) is none
     })),
     is_rival: own.limits.is_rival,
   }

@@ -18,7 +18,12 @@ pub Docket is Json
 pub type Name = Text where not it.is_blank(), "can't be blank"
 
 // A case has no sentence if it was dismissed, is still pending or belongs to another court.
-pub data Case { number: Name, sentence: Sentence? = none }
+pub data Case { number: Name, offense_date: Date? = none, sentence: Sentence? = none }
+
+// Nothing from such a date is carried to the case, though its own days aren't affected.
+pub fn Case.is_before_offense(self, date: Date) -> Bool {
+  @offense_date is some(offense) and date < offense
+}
 
 // A sentence runs together with the others, except as `consecutive_to` says.
 pub data Sentence {
@@ -80,6 +85,7 @@ pub type Problem =
   | repeated_case(Text)
   | follows_no_earlier_sentence(number: Text, followed: Text)
   | carries_from_no_other_case(number: Text, source: Text)
+  | offense_after_hearing(Text)
   | unknown_case(span: Size, number: Text)
   | released_before_booking(span: Size)
   | after_hearing(span: Size)
@@ -95,6 +101,7 @@ pub Problem is Shown {
         "case {number} is consecutive to {followed}, which isn't a sentenced case listed above it"
       :carries_from_no_other_case(number, source) =>
         "case {number} carries from {source}, which isn't another case in cases"
+      :offense_after_hearing(number) => "case {number} has an offense date after the hearing"
       :unknown_case(span, number) => "custody[{span}] is held on {number}, which isn't in cases"
       :released_before_booking(span) => "custody[{span}] ends before it begins"
       :after_hearing(span) =>
@@ -128,11 +135,12 @@ spec fn is_valid_case(case: Case, above: [Case]) -> Bool {
 }
 
 spec fn Docket.is_valid_carrying(self, case: Case) -> Bool {
-  if case.sentence is some(sentence) {
-    every source in sentence.carry_from {
-      source != case.number and any other in @cases { other.number == source }
+  (case.offense_date else @hearing) <= @hearing
+    and if case.sentence is some(sentence) {
+      every source in sentence.carry_from {
+        source != case.number and any other in @cases { other.number == source }
+      }
     }
-  }
 }
 
 spec fn Docket.is_valid_span(self, span: Span) -> Bool {
@@ -181,6 +189,7 @@ fn check_case(case: Case, above: [Case]) {
 fn Docket.check_carrying(self, case: Case) {
   claim succeeds == @is_valid_carrying(case)
 
+  if case.is_before_offense(@hearing) { fail Problem.offense_after_hearing(case.number) }
   sentence = case.sentence else return
   for source in sentence.carry_from {
     if source == case.number or not @cases.any(other => other.number == source) {

@@ -78,6 +78,7 @@ test "each refusal names the entry that's at fault" {
     (Problem.repeated_case("A"), "case A is listed twice"),
     (Problem.follows_no_earlier_sentence("B", "A"), "case B is consecutive to A, which isn't"),
     (Problem.carries_from_no_other_case("B", "X"), "case B carries from X, which isn't another"),
+    (Problem.offense_after_hearing("B"), "case B has an offense date after the hearing"),
     (Problem.unknown_case(2, "A"), "custody[2] is held on A, which isn't"),
     (Problem.released_before_booking(2), "custody[2] ends before it begins"),
     (Problem.after_hearing(2), "custody[2] has a date after the hearing"),

@@ -111,3 +111,23 @@ test "a sentence that carries from itself is refused" with scenarios {
     }
   })
 }
+
+test "nothing from before an offense is carried to its case, or flagged for it" with scenarios {
+  with_tool(() => {
+    expect_golden("-", "offense-dates")
+    expect_golden("--json -", "offer-reasons")
+  })
+}
+
+test "an offense may be on the hearing date, but not after it" with scenarios {
+  input = `{"defendant": "Pat Doe", "hearing": "2026-06-01", "cases": [`
+    + `{"number": "A", "offense_date": "2026-06-01", "sentence": {"term": {"days": 30}}},`
+    + `{"number": "B", "offense_date": "2026-06-02"}],`
+    + `"custody": [{"jail": "County", "from": "2026-05-01", "held_on": ["A"]}]}`
+  with_tool(() => {
+    expect run_command("-", input: input) == CommandResult {
+      exit_code: 1,
+      stderr: "credit: case B has an offense date after the hearing\n",
+    }
+  })
+}

@@ -11,7 +11,7 @@ pub fn text(entered: Docket, sheet: Worksheet) -> Text {
     section("CREDIT FOR DAYS SERVED", heading(entered, sheet)),
     section("FOR THE JUDGE", flags(sheet)),
     section("SENTENCES", sentences(entered, sheet)),
-    section("DAYS IN CUSTODY", days_in_custody(sheet)),
+    section("DAYS IN CUSTODY", days_in_custody(entered, sheet)),
     section("EXPLAINED GAPS", periods_text(entered.explained_gaps)),
     section("EXCLUDED DATES", periods_text(entered.excluded)),
     section("LOCAL RULES", local_rules(entered.rules)),
@@ -85,11 +85,11 @@ fn term_text(term: Term) -> Text {
 
 // Neighboring dates with the same outcomes share their rows. Only the first has the dates, so that
 // the Days column adds up to the days in custody.
-fn days_in_custody(sheet: Worksheet) -> Text {
+fn days_in_custody(entered: Docket, sheet: Worksheet) -> Text {
   var rows = List<List<Text>>()
   for run in sheet.days.chunks_by(day => day.outcomes[..]) {
     var when: List<Text> = ["{run[0].date}", "{run[run.size - 1].date}", "{run.size}"]
-    for (held_on, words) in outcome_rows(run[0].outcomes, sheet.cases) {
+    for (held_on, words) in outcome_rows(run[0].outcomes, entered.cases) {
       rows.push(when + [sheet.cases[held_on].number, words])
       when = ["", "", ""]
     }
@@ -99,32 +99,36 @@ fn days_in_custody(sheet: Worksheet) -> Text {
 }
 
 // There's a row for each case that the date was held on, and then one for each offer.
-fn outcome_rows(outcomes: [Outcome], cases: [CaseLine]) -> List<(Size, Text)> {
+fn outcome_rows(outcomes: [Outcome], cases: [Case]) -> List<(Size, Text)> {
   var held = List<(Size, Text)>(), offers = List<(Size, Text)>()
   for case, outcome in outcomes {
-    number = cases[case].number
     match outcome {
       :not_held => {}
       :credited => held.push((case, "credited"))
       :not_credited(reason) => held.push((case, "not credited: {reason_text(reason, cases)}"))
-      :carried_from(source) => offers.push((source, "carried to {number}"))
-      :not_carried(offer) => offers.push(
-        (offer.from, "not carried to {number}: {not_carried_text(offer.reason, cases)}")
-      )
+      :carried_from(source) => offers.push((source, "carried to {cases[case].number}"))
+      :not_carried(offer) =>
+        offers.push((offer.from, not_carried(cases[case], offer.reason, cases)))
     }
   }
 
   held + offers
 }
 
-fn not_carried_text(reason: worksheet.NotCarriedReason, cases: [CaseLine]) -> Text {
-  match reason {
+fn not_carried(receiver: Case, reason: worksheet.NotCarriedReason, cases: [Case]) -> Text {
+  why = match reason {
+    :before_offense => {
+      offense = receiver.offense_date else panic("this reason is only given with an offense date")
+      "before its offense on {offense}"
+    }
     :term_covered => reason_text(:term_covered, cases)
     :credited_to(other) => reason_text(:credited_to(other), cases)
   }
+
+  "not carried to {receiver.number}: {why}"
 }
 
-fn reason_text(reason: worksheet.Reason, cases: [CaseLine]) -> Text {
+fn reason_text(reason: worksheet.Reason, cases: [Case]) -> Text {
   match reason {
     :no_sentence => "no sentence in this case"
     :barred(:hearing_day) => "sentences begin on the hearing date"

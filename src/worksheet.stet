@@ -50,7 +50,7 @@ pub type Reason = no_sentence | barred(Bar) | term_covered | credited_to(case: S
 
 pub data NotCarried { from: Size, reason: NotCarriedReason }
 
-pub type NotCarriedReason = term_covered | credited_to(case: Size)
+pub type NotCarriedReason = before_offense | term_covered | credited_to(case: Size)
 
 pub fn prepare(entered: Docket) -> Worksheet fails docket.Problem {
   claim succeeds == (entered.is_consistent() and schedule.fits_the_calendar(entered))
@@ -108,7 +108,8 @@ pub fn prepare(entered: Docket) -> Worksheet fails docket.Problem {
 
   entered.check()
   calendar = custody.calendar(entered)
-  credits = carrying.assign(entered, limits_of(entered, calendar), entered.rules.credit_order)
+  credits =
+    carrying.assign(entered, calendar, limits_of(entered, calendar), entered.rules.credit_order)
   days = List.filled_by(calendar.size, day => day_line(entered, calendar[day], credits, day))
 
   // Without this step, the proof of `adds_up` takes a long search.
@@ -127,8 +128,10 @@ pub fn prepare(entered: Docket) -> Worksheet fails docket.Problem {
     days,
     unexplained_gaps: gaps.unexplained(entered),
     overlaps,
-    unused_days: unused_days(credits.own, days, cases),
-    sooner_in_opposite_order: sooner_in_opposite_order(entered, credits.own.limits, cases),
+    unused_days: unused_days(entered, credits.own, days, cases),
+    sooner_in_opposite_order: sooner_in_opposite_order(
+      entered, calendar, credits.own.limits, cases,
+    ),
   }
 }
 
@@ -160,25 +163,32 @@ fn latest_end(lines: [CaseLine]) -> Date? {
 
 // Credit on a short sentence that runs beside a longer one brings release no nearer, though the
 // same days might have on a sentence that follows. The judge should know when that has happened.
-fn sooner_in_opposite_order(entered: Docket, limits: Limits, lines: [CaseLine]) -> Date? {
+fn sooner_in_opposite_order(
+  entered: Docket,
+  calendar: [custody.Day],
+  limits: Limits,
+  lines: [CaseLine],
+) -> Date? {
   proved require limits.is_sound() and has_cases_of(limits, entered)
   claim if result is some(sooner) {
     any line in lines { line.ends is some(ends) and sooner < ends }
   }
 
   ends = try latest_end(lines)
-  opposite = carrying.assign(entered, limits, entered.rules.credit_order.opposite())
+  opposite = carrying.assign(entered, calendar, limits, entered.rules.credit_order.opposite())
   would_end = try latest_end(case_lines(entered, opposite))
   if would_end < ends { would_end } else { none }
 }
 
 // The judge should know of days that went to no case, while a sentence could still use them.
-fn unused_days(own: Ledger, days: [DayLine], lines: [CaseLine]) -> List<Gap> {
+fn unused_days(entered: Docket, own: Ledger, days: [DayLine], lines: [CaseLine]) -> List<Gap> {
   var dates = List<Date>()
   for at, day in days {
     if not day.outcomes.any(outcome => outcome.counts())
         and any case in 0..lines.size { own.is_spare(case, at) }
-        and lines.any(line => line.slot.days > 0) {
+        and (any case, line in lines {
+          line.slot.days > 0 and not entered.cases[case].is_before_offense(day.date)
+        }) {
       dates.push(day.date)
     }
   }
@@ -186,11 +196,14 @@ fn unused_days(own: Ledger, days: [DayLine], lines: [CaseLine]) -> List<Gap> {
   gaps.join(dates)
 }
 
-// The date is spare on some case and no case got it, though some sentence has days left.
+// The date is spare on some case and no case got it, though some sentence has days left and no
+// offense date after it.
 spec fn could_be_carried(day: DayLine, lines: [CaseLine], entered: Docket) -> Bool {
   (any at in 0..day.outcomes.size { is_spare(day, at, entered) })
     and not has_credit(day)
-    and any line in lines { line.slot.days > 0 }
+    and any at, line in lines {
+      line.slot.days > 0 and (entered.cases[at].offense_date else day.date) <= day.date
+    }
 }
 
 spec fn has_credit(day: DayLine) -> Bool {
@@ -405,10 +418,10 @@ fn outcome_of(
   day: Size,
 ) -> Outcome {
   if credits.own.holders[day].has(case) { return :credited }
-  order = entered.rules.credit_order
-  if not held.is_held_on[case] { return outcome_of_offer(credits, case, day, order) }
+  if not held.is_held_on[case] { return outcome_of_offer(entered, held, credits, case, day) }
   if entered.cases[case].sentence is none { return :not_credited(:no_sentence) }
   if held.bar is some(bar) { return :not_credited(:barred(bar)) }
+  order = entered.rules.credit_order
   if credits.own.has_room(case) and credits.own.rival_ahead_on(case, day, order) is some(rival) {
     return :not_credited(:credited_to(rival))
   }
@@ -416,9 +429,20 @@ fn outcome_of(
   :not_credited(:term_covered)
 }
 
-fn outcome_of_offer(credits: Credits, case: Size, day: Size, order: docket.CreditOrder) -> Outcome {
+fn outcome_of_offer(
+  entered: Docket,
+  held: custody.Day,
+  credits: Credits,
+  case: Size,
+  day: Size,
+) -> Outcome {
   from = carrying.offered_by(credits.own, credits.sources[case], case, day) else return :not_held
   if credits.carried.holders[day].has(case) { return :carried_from(from) }
+  if entered.cases[case].is_before_offense(held.date) {
+    return :not_carried(NotCarried { from, reason: :before_offense })
+  }
+
+  order = entered.rules.credit_order
   rival = credits.own.rival_on(case, day) else credits.carried.rival_ahead_on(case, day, order)
   if credits.carried.has_room(case) and rival is some(other) {
     return :not_carried(NotCarried { from, reason: :credited_to(other) })

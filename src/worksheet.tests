@@ -229,3 +229,13 @@ test "a case's own days stay where they are, even if a trade would let a day be 
   expect sheet.days[0].outcomes[..2]
     == [:credited, :not_carried(NotCarried { from: 2, reason: :credited_to(0) })]
 }
+
+test "an offense date leaves a case its own days, and a spare day on that date is flagged" {
+  late = Case { ..sentenced("B", 30), offense_date: date("2026-05-20") }
+  entered = docket_of(
+    [Case { number: "A" }, late],
+    [stay("2026-05-01", "2026-05-05", ["B"]), stay("2026-05-19", "2026-05-21", ["A"])],
+  )
+  expect summary(entered) == ["A 0", "B 5 2026-06-25"]
+  expect unused(entered) == ["2026-05-20 2026-05-21"]
+}
