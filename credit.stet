@@ -33,6 +33,7 @@ pub type Rules = docket.Rules
 pub type PartialDays = docket.PartialDays
 pub type Hours = docket.Hours
 pub type SharedCredit = docket.SharedCredit
+pub type SpareDays = docket.SpareDays
 pub type CreditOrder = docket.CreditOrder
 
 // What comes back.

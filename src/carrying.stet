@@ -1,5 +1,6 @@
 // Carries spare days over to other sentences, once each case has taken its own days.
 import ./assignment
+import ./chains
 import ./custody { Day }
 import ./docket { Case, CreditOrder, Docket }
 import ./ledger { Ledger, Limits }
@@ -26,10 +27,15 @@ pub fn assign(
 }
 
 fn sources_by_case(entered: Docket) -> List<List<Size>> {
-  entered.cases.map(case => {
+  is_after = chains.follows_table(entered.cases)
+  List.filled_by(entered.cases.size, case => {
     var found = List<Size>()
     for source, other in entered.cases {
-      if is_ordered(case, other) { found.push(source) }
+      is_in_chain = is_after[case][source] or is_after[source][case]
+      if is_ordered(entered.cases[case], other)
+          or (entered.rules.spare_days is :along_chain and is_in_chain) {
+        found.push(source)
+      }
     }
 
     found

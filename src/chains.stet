@@ -54,14 +54,14 @@ pub fn rival_table(cases: [Case], rule: SharedCredit) -> List<List<Bool>> {
   }))
 }
 
-spec fn tabulates_follows(rows: [List<Bool>], cases: [Case]) -> Bool {
+pub spec fn tabulates_follows(rows: [List<Bool>], cases: [Case]) -> Bool {
   every later, row in rows {
     row.size == cases.size
       and every earlier in 0..cases.size { row[earlier] == follows(cases, later, earlier) }
   }
 }
 
-fn follows_table(cases: [Case]) -> List<List<Bool>> {
+pub fn follows_table(cases: [Case]) -> List<List<Bool>> {
   claim result.size == cases.size and tabulates_follows(result, cases)
 
   var rows = List<List<Bool>>()

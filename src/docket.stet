@@ -48,6 +48,7 @@ pub data Rules {
   credit_order: CreditOrder = :first_to_last,
   // If so, the sentences begin the day after. If not, the hearing date is their first day.
   credit_hearing_day: Bool = false,
+  spare_days: SpareDays = :by_order,
 }
 
 // When a date that was only partly spent in custody counts as a day.
@@ -60,6 +61,11 @@ pub type Hours = Int where 1 <= it <= 24
 
 // Which sentences get a day that was held on several cases. Consecutive ones never share it.
 pub type SharedCredit = each_concurrent | one_case
+
+// Which cases a sentence carries spare days from.
+pub type SpareDays =
+  | by_order     // Just those in its `carry_from`.
+  | along_chain  // Also each that it follows or that follows it, directly or not.
 
 // The order in which the docket's cases take their turns at the days that they can't share.
 pub type CreditOrder = first_to_last | last_to_first

@@ -131,3 +131,10 @@ test "an offense may be on the hearing date, but not after it" with scenarios {
     }
   })
 }
+
+test "the local rule carries spare days both ways along a chain" with scenarios {
+  with_tool(() => {
+    expect_golden("-", "along-chain")
+    expect_golden("-", "back-along-chain")
+  })
+}

@@ -172,7 +172,13 @@ fn local_rules(rules: Rules) -> Text {
     "Sentences begin on the hearing date, so it earns no credit."
   }
 
+  spare_days = match rules.spare_days {
+    :by_order => ""
+    :along_chain => "Spare days carry over along a chain of consecutive sentences.\n"
+  }
+
   "{partial_days} A transfer date is one day.\n{shared_credit}\n{credit_order}\n{hearing_day}\n"
+    + spare_days
 }
 
 // With no rows, there are no titles either.

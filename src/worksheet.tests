@@ -239,3 +239,11 @@ test "an offense date leaves a case its own days, and a spare day on that date i
   expect summary(entered) == ["A 0", "B 5 2026-06-25"]
   expect unused(entered) == ["2026-05-20 2026-05-21"]
 }
+
+test "the local rule carries nothing to a concurrent sentence, even under one_case" {
+  cases = [sentenced("A", 30), sentenced("B", 1, ["A"]), sentenced("C", 30, ["A"])]
+  rules = Rules { spare_days: :along_chain, shared_credit: each(docket.SharedCredit.all) }
+  sheet = prepare(docket_of(cases, [stay("2026-05-12", "", ["B"])], rules))
+  expect sheet.cases.map(line => line.credit) == [19, 1, 0]
+  expect sheet.days.all(day => day.outcomes[2] is :not_held)
+}
