@@ -152,6 +152,15 @@ test "a case with no rival takes its earliest days" (seed: u64) {
       .map(day => day.outcomes[at])
       .filter(outcome => outcome is :credited | :not_credited(:term_covered))
     expect usable.first_items(line.term_days).all(outcome => outcome is :credited)
+
+    offered = sheet.days
+      .map(day => day.outcomes[at])
+      .filter(
+        outcome => outcome is :carried_from(_)
+          | :not_carried(worksheet.NotCarried { reason: :term_covered, .. })
+      )
+    left = line.term_days - usable.count(outcome => outcome is :credited)
+    expect offered.first_items(left).all(outcome => outcome is :carried_from(_))
   }
 }
 

@@ -45,7 +45,8 @@ test "the heading counts the dates in custody, and gives the latest end date" (s
     entered.custody.any(span => span.from.date <= day.date <= (span.to?.date else entered.hearing))
   })
 
-  credited = sheet.days.count(day => day.outcomes.count(outcome => outcome is :credited) > 0)
+  credited =
+    sheet.days.count(day => day.outcomes.any(outcome => outcome is :credited | :carried_from(_)))
   split = "{credited.with_commas()} credited, {(held - credited).with_commas()} not credited"
   var lines: List<Text> = [
     "Defendant:  Pat Doe",
@@ -155,6 +156,29 @@ fn position(entered: Docket, number: Str) -> Size {
   entered.cases.find_where(case => case.number == number) else panic("{number} isn't a case")
 }
 
+// Returns the receiving case and its outcome, or none if the row isn't an offer.
+fn read_offer(text: Str, from: Size, entered: Docket) -> (Size, Outcome)? {
+  if text.strip_prefix("carried to ") is some(number) {
+    return (position(entered, number), :carried_from(from))
+  }
+
+  (number, why) = (try text.strip_prefix("not carried to ")).cut_text(": ")
+  receiver = position(entered, number)
+  words = why else panic("{text} has no reason")
+  reason: worksheet.NotCarriedReason = if words.strip_prefix("before its offense on ")
+      is some(offense) {
+    expect entered.cases[receiver].offense_date == date(offense)
+    :before_offense
+  } else if words.strip_prefix("already counted toward ") is some(other) {
+    :credited_to(position(entered, other))
+  } else {
+    expect words == "other days cover the whole term"
+    :term_covered
+  }
+
+  (receiver, :not_carried(worksheet.NotCarried { from, reason }))
+}
+
 fn read_outcome(text: Str, entered: Docket) -> Outcome {
   if text == "credited" { return :credited }
   reason = text.strip_prefix("not credited: ") else panic("{text} isn't an outcome")
@@ -177,10 +201,11 @@ fn read_outcome(text: Str, entered: Docket) -> Outcome {
 
 test "the rows of days in custody spell out each date's outcomes, once" (seed: u64) {
   entered = drawn_docket(seed)
-  var days = List<DayLine>(), run_start = 0
+  var days = List<DayLine>(), run_start = 0, last_place = 0
   for row in table_rows(entered, "DAYS IN CUSTODY", ["From", "To", "Days", "Held on", "Outcome"]) {
     if row is [from, to, count, _, _] {
       run_start = days.size
+      last_place = -1
       for held in date(from).through(date(to)) {
         days.push(DayLine {
           date: held,
@@ -193,10 +218,17 @@ test "the rows of days in custody spell out each date's outcomes, once" (seed: u
       expect row.size == 2
     }
 
-    case = position(entered, row[row.size - 2])
+    held_on = position(entered, row[row.size - 2])
+    offer = read_offer(row[row.size - 1], held_on, entered)
+    (case, outcome) = offer else (held_on, read_outcome(row[row.size - 1], entered))
+
+    // The usual rows come first and then the offers, each in the order of the cases.
+    place = if offer is none { case } else { entered.cases.size + case }
+    expect place > last_place
+    last_place = place
     for edit day in days[run_start..] {
       expect day.outcomes[case] is :not_held
-      day.outcomes[case] = read_outcome(row[row.size - 1], entered)
+      day.outcomes[case] = outcome
     }
   }
 
@@ -207,8 +239,8 @@ test "the rows of days in custody spell out each date's outcomes, once" (seed: u
 test "the local rules that are printed are the docket's" (seed: u64) {
   entered = drawn_docket(seed)
   rules = entered.rules
-  [partial, shared, order, hearing] =
-    section(entered, "LOCAL RULES") else panic("there are four rules")
+  lines = section(entered, "LOCAL RULES")
+  [partial, shared, order, hearing, ..] = lines else panic("four rules are always printed")
   expect partial.contains(match rules.partial_days {
     :any_part => "Any part of a date"
     :overnight => "still held when it ended"
@@ -218,6 +250,10 @@ test "the local rules that are printed are the docket's" (seed: u64) {
   expect shared.contains("one case only") == (rules.shared_credit is :one_case)
   expect order.contains("from the last to the first") == (rules.credit_order is :last_to_first)
   expect hearing.contains("can earn credit") == rules.credit_hearing_day
+  expect lines[4..].join("\n") == match rules.spare_days {
+    :by_order => ""
+    :along_chain => "Spare days carry over along a chain of consecutive sentences."
+  }
 }
 
 test "a docket and its worksheet both read back from JSON" (seed: u64) {

@@ -70,6 +70,16 @@ pub fn drawn_docket(seed: u64) -> Docket {
     entered.excluded.push(drawn_period(edit rng, "contempt {at}"))
   }
 
+  entered.rules.spare_days = pick(edit rng, docket.SpareDays.all)
+  numbers = entered.cases.map(case => case.number)
+  for at, edit case in entered.cases {
+    if rng.chance(0.3) { case.offense_date = drawn_date(edit rng) }
+    if edit case.sentence is some(sentence) {
+      others = numbers.filter(number => number != numbers[at])
+      sentence.carry_from = rng.sample(others, rng.between(0, others.size))
+    }
+  }
+
   entered
 }
 
