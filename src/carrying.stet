@@ -22,17 +22,22 @@ pub fn assign(
 ) -> Credits {
   own = assignment.assign(limits, order)
   sources = sources_by_case(entered)
-  carried = assignment.assign(limits_after(own, sources, entered.cases, calendar), order)
+  offers = limits_after(own, sources, entered.cases, calendar)
+
+  // Most dockets carry nothing, and needn't wait for a second search.
+  carries = sources.any(cases => not cases.is_empty())
+  carried = if carries { assignment.assign(offers, order) } else { Ledger.new(offers) }
   Credits { own, sources, carried }
 }
 
 fn sources_by_case(entered: Docket) -> List<List<Size>> {
   is_after = chains.follows_table(entered.cases)
   List.filled_by(entered.cases.size, case => {
+    sentence = entered.cases[case].sentence else return []
     var found = List<Size>()
     for source, other in entered.cases {
       is_in_chain = is_after[case][source] or is_after[source][case]
-      if is_ordered(entered.cases[case], other)
+      if sentence.carry_from.has(other.number)
           or (entered.rules.spare_days is :along_chain and is_in_chain) {
         found.push(source)
       }
@@ -40,10 +45,6 @@ fn sources_by_case(entered: Docket) -> List<List<Size>> {
 
     found
   })
-}
-
-fn is_ordered(receiver: Case, source: Case) -> Bool {
-  receiver.sentence is some(sentence) and sentence.carry_from.has(source.number)
 }
 
 // The first of a case's sources that this day is spare on, unless it was held on the case itself.
