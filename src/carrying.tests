@@ -1,7 +1,7 @@
 // Compares drawn dockets' worksheets with a plain model of the rules for carrying, in README.md's
 // words. The model begins from the worksheet of the same docket with no carrying.
 import time
-import ./docket { Rules }
+import ./docket { Docket, Rules }
 import ./samples { drawn_docket }
 import ./worksheet { DayLine, NotCarried, Outcome, Worksheet, prepare }
 

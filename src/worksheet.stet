@@ -63,6 +63,10 @@ pub fn prepare(entered: Docket) -> Worksheet fails docket.Problem {
     every day in result.days { accounts_for(day, entered) }
   }
 
+  claim if succeeds {
+    every day in result.days { accounts_for_offers(day, entered) }
+  }
+
   // Whatever was mistyped, no worksheet reaches back more than a hundred years.
   claim if succeeds {
     every day in result.days { day.date.year >= entered.hearing.year - 100 }
@@ -108,8 +112,9 @@ pub fn prepare(entered: Docket) -> Worksheet fails docket.Problem {
 
   entered.check()
   calendar = custody.calendar(entered)
-  credits =
-    carrying.assign(entered, calendar, limits_of(entered, calendar), entered.rules.credit_order)
+  limits = limits_of(entered, calendar)
+  rules = entered.rules
+  credits = carrying.assign(entered.cases, rules.spare_days, calendar, limits, rules.credit_order)
   days = List.filled_by(calendar.size, day => day_line(entered, calendar[day], credits, day))
 
   // Without this step, the proof of `adds_up` takes a long search.
@@ -117,6 +122,10 @@ pub fn prepare(entered: Docket) -> Worksheet fails docket.Problem {
     total == days.count(day => day.outcomes.get(case) is some(:credited))
   } by {
     counts_agree(days, credits.own.holders, case)
+  }
+
+  prove every case, total in credits.carried.totals { total == carried_days(days, case) } by {
+    carried_counts_agree(days, credits.carried.holders, case)
   }
 
   cases = case_lines(entered, credits)
@@ -170,20 +179,43 @@ fn sooner_in_opposite_order(
   lines: [CaseLine],
 ) -> Date? {
   proved require limits.is_sound() and has_cases_of(limits, entered)
+  proved require limits.is_eligible.size == calendar.size
   claim if result is some(sooner) {
     any line in lines { line.ends is some(ends) and sooner < ends }
   }
 
   ends = try latest_end(lines)
-  opposite = carrying.assign(entered, calendar, limits, entered.rules.credit_order.opposite())
+  order = entered.rules.credit_order.opposite()
+  opposite = carrying.assign(entered.cases, entered.rules.spare_days, calendar, limits, order)
   would_end = try latest_end(case_lines(entered, opposite))
   if would_end < ends { would_end } else { none }
 }
 
 // The judge should know of days that went to no case, while a sentence could still use them.
 fn unused_days(entered: Docket, own: Ledger, days: [DayLine], lines: [CaseLine]) -> List<Gap> {
+  proved require lines.size == entered.cases.size and own.totals.size == lines.size
+  proved require own.holders.size == days.size
+  proved require every i, a in days {
+    every j, b in days {
+      if i < j { a.date < b.date }
+    }
+  }
+
+  proved require every at, day in days { shows_spare(day, own, at, entered) }
+  claim gaps.are_apart(result)
+  claim every date: Date {
+    is_flagged(result, date)
+      == any day in days { day.date == date and could_be_carried(day, lines, entered) }
+  }
+
   var dates = List<Date>()
   for at, day in days {
+    invariant every next in 1..dates.size { dates[next - 1] < dates[next] }
+    invariant every date: Date {
+      dates.has(date)
+        == any done in days[..at] { done.date == date and could_be_carried(done, lines, entered) }
+    }
+
     if not day.outcomes.any(outcome => outcome.counts())
         and any case in 0..lines.size { own.is_spare(case, at) }
         and (any case, line in lines {
@@ -214,6 +246,12 @@ spec fn has_credit(day: DayLine) -> Bool {
 spec fn is_spare(day: DayLine, at: Int, entered: Docket) -> Bool {
   earns_credit(entered, day.date)
     and day.outcomes.get(at) is some(:not_credited(:no_sentence | :term_covered))
+}
+
+spec fn shows_spare(line: DayLine, own: Ledger, day: Size, entered: Docket) -> Bool {
+  line.outcomes.size == own.totals.size and every case in 0..own.totals.size {
+    is_spare(line, case, entered) == own.is_spare(case, day)
+  }
 }
 
 // The dates are in order, and are just those from the first booking to the hearing.
@@ -252,6 +290,48 @@ spec fn accounts_for(day: DayLine, entered: Docket) -> Bool {
   }
 }
 
+// Every offer is listed, under its first source, and there are no others. It's carried or has the
+// first reason that's true. `adds_up` says whether the term is covered.
+spec fn accounts_for_offers(day: DayLine, entered: Docket) -> Bool {
+  opaque
+
+  day.outcomes.size == entered.cases.size
+    and every at, outcome in day.outcomes { is_offer_true(outcome, day, at, entered) }
+}
+
+spec fn is_offer_true(outcome: Outcome, day: DayLine, at: Int, entered: Docket) -> Bool {
+  is_too_early = entered.cases[at].offense_date is some(offense) and day.date < offense
+  match outcome {
+    :credited | :not_credited(_) => true
+    :not_held => every source in 0..entered.cases.size { not offers(day, source, at, entered) }
+    :carried_from(source) => offers_first(day, source, at, entered) and not is_too_early
+    :not_carried(offer) => offers_first(day, offer.from, at, entered)
+      and (offer.reason is :before_offense) == is_too_early
+      and if offer.reason is :credited_to(other) {
+        are_rivals(entered.cases, entered.rules.shared_credit, at, other)
+          and match day.outcomes.get(other) {
+            some(:credited) => true
+            some(:carried_from(_)) => if entered.rules.credit_order is :first_to_last {
+              other < at
+            } else {
+              other > at
+            }
+            else => false
+          }
+      }
+  }
+}
+
+spec fn offers(day: DayLine, source: Int, receiver: Int, entered: Docket) -> Bool {
+  carrying.carries_from(entered.cases, entered.rules.spare_days, receiver, source)
+    and is_spare(day, source, entered)
+}
+
+spec fn offers_first(day: DayLine, source: Int, receiver: Int, entered: Docket) -> Bool {
+  offers(day, source, receiver, entered)
+    and every above in 0..source { not offers(day, above, receiver, entered) }
+}
+
 spec fn credits_no_chain_twice(day: DayLine, entered: Docket) -> Bool {
   every a, first in day.outcomes {
     every b, second in day.outcomes {
@@ -283,11 +363,18 @@ spec fn flags_credit_while_out(days: [DayLine], overlaps: [Gap], entered: Docket
   }
 }
 
+// A case's own days are judged as if nothing were carried, and its offers by all of its credit.
 spec fn adds_up(lines: [CaseLine], days: [DayLine]) -> Bool {
   every at, line in lines {
     line.credit == own_days(days, at) + carried_days(days, at) and every day in days {
-      if day.outcomes.get(at) is some(:not_credited(:term_covered)) {
-        own_days(days, at) == line.term_days
+      match day.outcomes.get(at) {
+        some(:not_credited(:term_covered)) => own_days(days, at) == line.term_days
+        some(:not_credited(:credited_to(_))) => own_days(days, at) < line.term_days
+        some(:not_carried(NotCarried { reason: :term_covered, .. })) =>
+          line.credit == line.term_days
+        some(:not_carried(NotCarried { reason: :credited_to(_), .. })) =>
+          line.credit < line.term_days
+        else => true
       }
     }
   }
@@ -364,6 +451,7 @@ fn limits_of(entered: Docket, calendar: [custody.Day]) -> Limits {
 
 fn case_lines(entered: Docket, credits: Credits) -> List<CaseLine> {
   proved require has_cases_of(credits.own.limits, entered)
+    and credits.is_sound(entered.cases, entered.rules.spare_days)
   claim is_scheduled(result, entered)
   claim every at, line in result {
     line.credit == credits.total(at) and line.term_days == credits.own.limits.terms[at]
@@ -386,20 +474,40 @@ fn case_lines(entered: Docket, credits: Credits) -> List<CaseLine> {
   })
 }
 
+spec fn matches_ledgers(outcome: Outcome, credits: Credits, case: Size, day: Size) -> Bool {
+  (outcome is :credited) == credits.own.holders[day].has(case)
+    and (outcome is :carried_from(_)) == credits.carried.holders[day].has(case)
+    and match outcome {
+      :not_credited(:term_covered) => not credits.own.has_room(case)
+      :not_credited(:credited_to(_)) => credits.own.has_room(case)
+      :not_carried(NotCarried { reason: :term_covered, .. }) => not credits.carried.has_room(case)
+      :not_carried(NotCarried { reason: :credited_to(_), .. }) => credits.carried.has_room(case)
+      else => true
+    }
+}
+
 fn day_line(entered: Docket, held: custody.Day, credits: Credits, day: Size) -> DayLine {
   proved require custody.describes(held, entered) and has_cases_of(credits.own.limits, entered)
   proved require day < credits.own.holders.size and has_day(credits.own.limits, day, held)
+  proved require credits.is_sound(entered.cases, entered.rules.spare_days)
+  proved require carrying.opens_offers(
+    credits.carried.limits.is_eligible[day],
+    credits.own,
+    credits.sources,
+    entered.cases,
+    day,
+    held.date,
+  )
   proved require every case in 0..entered.cases.size {
     assignment.is_settled(credits.own, case, entered.rules.credit_order)
+      and assignment.is_settled(credits.carried, case, entered.rules.credit_order)
   }
 
   claim result.date == held.date
-  claim every case, outcome in result.outcomes {
-    (outcome is :credited) == credits.own.holders[day].has(case)
-      and if outcome is :not_credited(:term_covered) { not credits.own.has_room(case) }
-  }
-
+  claim every case, outcome in result.outcomes { matches_ledgers(outcome, credits, case, day) }
+  claim shows_spare(result, credits.own, day, entered)
   claim accounts_for(result, entered) and credits_no_chain_twice(result, entered)
+  claim accounts_for_offers(result, entered)
 
   DayLine {
     date: held.date,

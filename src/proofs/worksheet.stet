@@ -11,6 +11,15 @@ proof fn counts_agree(days: [DayLine], holders: [List<Size>], case: Size) {
     == holders.count(cases => cases.has(case))
 }
 
+proof fn carried_counts_agree(days: [DayLine], holders: [List<Size>], case: Size) {
+  require days.size == holders.size
+  require every at, day in days {
+    (day.outcomes.get(case) is some(:carried_from(_))) == holders[at].has(case)
+  }
+
+  claim carried_days(days, case) == holders.count(cases => cases.has(case))
+}
+
 proof fn dates_agree(lines: [CaseLine], entered: Docket) {
   require is_scheduled(lines, entered)
   claim every line in lines { serves_the_term(line) }
@@ -46,6 +55,23 @@ proof fn waits_for_chain(slots: [Slot], cases: [docket.Case], later: Int, earlie
 
 proof fn credit_while_out_is_flagged(days: [DayLine], overlaps: [Gap], entered: Docket) {
   require every day in days { day.date <= entered.hearing and accounts_for(day, entered) }
+  require every day in days { accounts_for_offers(day, entered) }
   require every date: Date { is_flagged(overlaps, date) == is_overlap(entered, date) }
   claim flags_credit_while_out(days, overlaps, entered)
+
+  prove every day in days {
+    if has_credit(day) {
+      any span in entered.custody { custody.touches(span, day.date) }
+    }
+  } by {
+    credit_is_for_custody(day, entered)
+  }
+}
+
+// A carried day was held on the case that it came from.
+proof fn credit_is_for_custody(day: DayLine, entered: Docket) {
+  require accounts_for(day, entered) and accounts_for_offers(day, entered)
+  claim if has_credit(day) {
+    any span in entered.custody { custody.touches(span, day.date) }
+  }
 }
