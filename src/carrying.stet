@@ -82,6 +82,7 @@ pub fn assign(
 ) -> Credits {
   proved require limits.is_sound() and limits.terms.size == cases.size
   proved require limits.is_eligible.size == calendar.size
+  claim result.own == assignment.assign(limits, order)
   claim result.own.limits == limits and result.is_sound(cases, rule)
   claim every day, row in result.carried.limits.is_eligible {
     opens_offers(row, result.own, result.sources, cases, day, calendar[day].date)

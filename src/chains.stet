@@ -15,6 +15,36 @@ pub spec fn are_rivals(cases: [Case], rule: SharedCredit, a: Int, b: Int) -> Boo
   follows(cases, a, b) or follows(cases, b, a) or (rule is :one_case and a != b)
 }
 
+// The two lists have the same cases, terms and chains, whatever they say about carrying.
+pub spec fn has_same_sentences(a: [Case], b: [Case]) -> Bool {
+  a.size == b.size and every at, case in a {
+    case.number == b[at].number
+      and case.sentence?.term == b[at].sentence?.term
+      and case.sentence?.consecutive_to == b[at].sentence?.consecutive_to
+  }
+}
+
+pub proof fn same_links(a: [Case], b: [Case], later: Int, link: Int) {
+  require has_same_sentences(a, b), 0 <= later < a.size, 0 <= link < a.size
+  claim is_consecutive(a[later], a[link]) == is_consecutive(b[later], b[link])
+}
+
+pub proof fn same_chains(a: [Case], b: [Case], later: Int, earlier: Int) {
+  require has_same_sentences(a, b)
+  decreases later
+  claim follows(a, later, earlier) == follows(b, later, earlier)
+
+  if 0 <= later < a.size {
+    prove every link in 0..later {
+      follows(a, link, earlier) == follows(b, link, earlier)
+        and is_consecutive(a[later], a[link]) == is_consecutive(b[later], b[link])
+    } by {
+      same_chains(a, b, link, earlier)
+      same_links(a, b, later, link)
+    }
+  }
+}
+
 pub fn is_consecutive(later: Case, earlier: Case) -> Bool {
   // The claims about chains and end dates call this too, so it needs a claim of its own.
   claim if later.sentence is some(imposed) {

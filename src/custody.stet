@@ -32,7 +32,31 @@ pub fn calendar(entered: Docket) -> List<Day> {
     is_in_calendar(entered, day.date) and describes(day, entered)
   }
 
+  claim result.size == dates_to_hearing(entered).size and every at, day in result {
+    day.date == dates_to_hearing(entered)[at] and day.bar == bar_on(day.date, entered)
+  }
+
   dates_to_hearing(entered).map(date => day_on(date, entered))
+}
+
+// Of the cases, the calendar depends only on their numbers.
+pub proof fn same_calendar(a: Docket, b: Docket) {
+  require a.hearing == b.hearing, a.custody == b.custody, a.excluded == b.excluded
+  require a.rules.partial_days == b.rules.partial_days
+  require a.rules.credit_hearing_day == b.rules.credit_hearing_day
+  require a.cases.size == b.cases.size
+  require every at, case in a.cases { case.number == b.cases[at].number }
+  claim if calendar(a) returns first and calendar(b) returns second { first == second }
+
+  if calendar(a) returns first and calendar(b) returns second {
+    prove dates_to_hearing(a) == dates_to_hearing(b)
+    prove first.size == second.size
+    prove every at, day in first { day == second[at] } by {
+      prove day.date == second[at].date
+      prove day.is_held_on == second[at].is_held_on
+      prove day.bar == second[at].bar
+    }
+  }
 }
 
 pub spec fn is_in_calendar(entered: Docket, date: Date) -> Bool {
@@ -127,6 +151,7 @@ pub fn dates_to_hearing(entered: Docket) -> List<Date> {
 
 fn day_on(date: Date, entered: Docket) -> Day {
   claim result.date == date and describes(result, entered)
+  claim result.bar == bar_on(date, entered)
 
   spans = spans_on(date, entered.custody)
   Day {

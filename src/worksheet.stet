@@ -1,5 +1,5 @@
 // Turns a docket into the worksheet for the hearing.
-part proofs/worksheet
+part proofs/worksheet, proofs/no_carrying
 
 import json { Json }
 import time { Date }
@@ -108,6 +108,16 @@ pub fn prepare(entered: Docket) -> Worksheet fails docket.Problem {
         day.date == date and could_be_carried(day, result.cases, entered)
       }
     }
+  }
+
+  // A case's own days are just those that the search gives it before anything is carried.
+  claim if succeeds {
+    limits_of(entered, custody.calendar(entered)) returns alone
+      and has_own_days(
+        result.days,
+        custody.calendar(entered),
+        assignment.assign(alone, entered.rules.credit_order),
+      )
   }
 
   entered.check()
@@ -376,6 +386,14 @@ spec fn adds_up(lines: [CaseLine], days: [DayLine]) -> Bool {
           line.credit < line.term_days
         else => true
       }
+    }
+  }
+}
+
+spec fn has_own_days(days: [DayLine], calendar: [custody.Day], own: Ledger) -> Bool {
+  days.size == calendar.size and days.size == own.holders.size and every at, day in days {
+    day.date == calendar[at].date and every case, outcome in day.outcomes {
+      (outcome is :credited) == own.holders[at].has(case)
     }
   }
 }

@@ -55,3 +55,45 @@ proof fn one_more_year(begins: Date, years: Int) {
     time.year_length(begins.year + years)
   }
 }
+
+// A term's length doesn't depend on what the docket says about carrying.
+pub proof fn same_length(a: Docket, b: Docket, at: Int, days_in_a: Int, days_in_b: Int) {
+  require chains.has_same_sentences(a.cases, b.cases)
+  require a.hearing == b.hearing, a.rules.credit_hearing_day == b.rules.credit_hearing_day
+  require is_length_of(days_in_a, a, at), is_length_of(days_in_b, b, at)
+  claim days_in_a == days_in_b
+
+  same_full_wait(a, b, at, at)
+}
+
+proof fn same_full_wait(a: Docket, b: Docket, at: Int, above: Int) {
+  require chains.has_same_sentences(a.cases, b.cases), first_day(a) == first_day(b)
+  decreases above
+  claim full_wait(a, at, above) == full_wait(b, at, above)
+
+  if 0 < above <= at < a.cases.size {
+    same_full_wait(a, b, at, above - 1)
+    same_full_wait(a, b, above - 1, above - 1)
+    chains.same_links(a.cases, b.cases, at, above - 1)
+  }
+}
+
+// If no sentence has more days left, none waits longer.
+pub proof fn waits_no_longer(fewer: [Slot], more: [Slot], a: [Case], b: [Case], at: Int) {
+  require chains.has_same_sentences(a, b), fewer.size == a.size, more.size == a.size
+  require 0 <= at < a.size
+  require every case in 0..a.size {
+    is_in_turn(fewer, a, case) and is_in_turn(more, b, case) and fewer[case].days <= more[case].days
+  }
+
+  decreases at
+  claim fewer[at].wait <= more[at].wait
+
+  prove every link in 0..at {
+    fewer[link].wait <= more[link].wait
+      and is_consecutive(a[at], a[link]) == is_consecutive(b[at], b[link])
+  } by {
+    waits_no_longer(fewer, more, a, b, link)
+    chains.same_links(a, b, at, link)
+  }
+}
