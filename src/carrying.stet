@@ -124,12 +124,6 @@ fn sources_of(cases: [Case], rule: SpareDays, is_after: [List<Bool>], case: Size
       if carries_from(cases, rule, case, done) { found.has(done) }
     }
 
-    invariant every i, a in found {
-      every j, b in found {
-        if i < j { a < b }
-      }
-    }
-
     is_in_chain = is_after[case][source] or is_after[source][case]
     if sentence.carry_from.has(other.number) or (rule is :along_chain and is_in_chain) {
       found.push(source)

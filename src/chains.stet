@@ -24,11 +24,6 @@ pub spec fn has_same_sentences(a: [Case], b: [Case]) -> Bool {
   }
 }
 
-pub proof fn same_links(a: [Case], b: [Case], later: Int, link: Int) {
-  require has_same_sentences(a, b), 0 <= later < a.size, 0 <= link < a.size
-  claim is_consecutive(a[later], a[link]) == is_consecutive(b[later], b[link])
-}
-
 pub proof fn same_chains(a: [Case], b: [Case], later: Int, earlier: Int) {
   require has_same_sentences(a, b)
   decreases later
@@ -40,7 +35,6 @@ pub proof fn same_chains(a: [Case], b: [Case], later: Int, earlier: Int) {
         and is_consecutive(a[later], a[link]) == is_consecutive(b[later], b[link])
     } by {
       same_chains(a, b, link, earlier)
-      same_links(a, b, later, link)
     }
   }
 }

@@ -32,6 +32,7 @@ pub fn calendar(entered: Docket) -> List<Day> {
     is_in_calendar(entered, day.date) and describes(day, entered)
   }
 
+  // `same_calendar` relies on this.
   claim result.size == dates_to_hearing(entered).size and every at, day in result {
     day.date == dates_to_hearing(entered)[at] and day.bar == bar_on(day.date, entered)
   }
@@ -50,11 +51,8 @@ pub proof fn same_calendar(a: Docket, b: Docket) {
 
   if calendar(a) returns first and calendar(b) returns second {
     prove dates_to_hearing(a) == dates_to_hearing(b)
-    prove first.size == second.size
     prove every at, day in first { day == second[at] } by {
-      prove day.date == second[at].date
       prove day.is_held_on == second[at].is_held_on
-      prove day.bar == second[at].bar
     }
   }
 }

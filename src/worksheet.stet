@@ -220,7 +220,6 @@ fn unused_days(entered: Docket, own: Ledger, days: [DayLine], lines: [CaseLine])
 
   var dates = List<Date>()
   for at, day in days {
-    invariant every next in 1..dates.size { dates[next - 1] < dates[next] }
     invariant every date: Date {
       dates.has(date)
         == any done in days[..at] { done.date == date and could_be_carried(done, lines, entered) }

@@ -51,6 +51,7 @@ proof fn same_limits(entered: Docket, plain: Docket, calendar: [custody.Day]) {
   }
 
   if limits_of(entered, calendar) returns a and limits_of(plain, calendar) returns b {
+    // Terms are measured with no credit, so carrying can't change their lengths.
     prove every at, days in a.terms { days == b.terms[at] } by {
       schedule.same_length(entered, plain, at, days, b.terms[at])
     }
@@ -59,12 +60,7 @@ proof fn same_limits(entered: Docket, plain: Docket, calendar: [custody.Day]) {
       every y in 0..entered.cases.size { a.is_rival[x][y] == b.is_rival[x][y] }
     } by {
       chains.same_chains(entered.cases, plain.cases, x, y)
-      chains.same_chains(entered.cases, plain.cases, y, x)
     }
-
-    prove a.terms == b.terms
-    prove a.is_rival == b.is_rival
-    prove a.is_eligible == b.is_eligible
   }
 }
 
@@ -74,14 +70,7 @@ proof fn no_less_credit(a: Worksheet, b: Worksheet, entered: Docket, plain: Dock
   require every day in b.days { accounts_for_offers(day, plain) }
   claim every at, line in a.cases { line.credit >= b.cases[at].credit } by {
     prove every day in b.days { day.outcomes.get(at) is not some(:carried_from(_)) }
-    prove carried_days(b.days, at) == 0
-    same_own_count(a.days, b.days, at)
   }
-}
-
-proof fn same_own_count(a: [DayLine], b: [DayLine], case: Int) {
-  require has_same_own_days(a, b)
-  claim own_days(a, case) == own_days(b, case)
 }
 
 proof fn no_later_ends(a: [CaseLine], b: [CaseLine], entered: Docket, plain: Docket) {

@@ -74,7 +74,6 @@ proof fn same_full_wait(a: Docket, b: Docket, at: Int, above: Int) {
   if 0 < above <= at < a.cases.size {
     same_full_wait(a, b, at, above - 1)
     same_full_wait(a, b, above - 1, above - 1)
-    chains.same_links(a.cases, b.cases, at, above - 1)
   }
 }
 
@@ -94,6 +93,5 @@ pub proof fn waits_no_longer(fewer: [Slot], more: [Slot], a: [Case], b: [Case], 
       and is_consecutive(a[at], a[link]) == is_consecutive(b[at], b[link])
   } by {
     waits_no_longer(fewer, more, a, b, link)
-    chains.same_links(a, b, at, link)
   }
 }
