@@ -37,6 +37,37 @@ done
 END
 grep -Fx 'In custody: 366 days (365 credited, 1 not credited)' out
 
+# The first docket again, but each hold is on a dismissed case, so it's carried days that are traded.
+cases="" custody="" follows=""
+for n in $(seq 1 20); do
+  cases="$cases${cases:+,}{\"number\": \"X-$n\"}, {\"number\": \"CR-$n\", \"sentence\":"
+  cases="$cases{\"term\": {\"days\": 365}, \"consecutive_to\": [$follows], \"carry_from\": [\"X-$n\"]}}"
+  custody="$custody${custody:+,}{\"jail\": \"County\", \"held_on\": [\"X-$n\"],"
+  custody="$custody\"from\": \"2006-01-01\", \"to\": \"$((2026 - n))-12-31\"}"
+  follows="\"CR-$n\""
+done
+
+"$PROGRAM" - > out <<END
+{"defendant": "Pat Doe", "hearing": "2026-01-01", "cases": [$cases], "custody": [$custody]}
+END
+grep -Fx 'In custody: 7,305 days (7,300 credited, 5 not credited)' out
+grep -Fx 'Final date: 2026-01-01' out
+
+# A hundred years on the first of forty consecutive sentences, carried along the whole chain.
+cases="" follows=""
+for n in $(seq 1 40); do
+  cases="$cases${cases:+,}{\"number\": \"CR-$n\","
+  cases="$cases\"sentence\": {\"term\": {\"days\": 900}, \"consecutive_to\": [$follows]}}"
+  follows="\"CR-$n\""
+done
+
+"$PROGRAM" - > out <<END
+{"defendant": "Pat Doe", "hearing": "2026-01-01", "rules": {"spare_days": "along_chain"},
+ "cases": [$cases], "custody": [{"jail": "County", "from": "1926-01-01", "held_on": ["CR-1"]}]}
+END
+grep -Fx 'In custody: 36,526 days (36,000 credited, 526 not credited)' out
+grep -Fx 'Final date: 2026-01-01' out
+
 # The longest stay that's accepted, during the longest gap that the calendar has room for.
 cat > longest.json <<END
 {"defendant": "Pat Doe", "hearing": "9999-12-30",

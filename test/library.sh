@@ -13,5 +13,20 @@ const example: [u8] = embed "rivera.json"
 
 expect credits(example) == ["CR-101: 30 days", "CR-102: 40 days", "CR-103: 28 days", "TR-7: 0 days"]
 expect credit.prepare(Docket.read(example)).overlaps == []
+expect credit.prepare(Docket.read(example)).unused_days.size == 1
+
+test "a caller can carry spare days, and read what became of each offer" {
+  var entered = Docket.read(example)
+  entered.rules.spare_days = credit.SpareDays.along_chain
+  entered.cases[2].offense_date = entered.hearing
+  for edit case in entered.cases {
+    if edit case.sentence is some(sentence) { sentence.carry_from = ["TR-7"] }
+  }
+
+  sheet = credit.prepare(entered)
+  too_early = credit.NotCarried { from: 3, reason: credit.NotCarriedReason.before_offense }
+  expect sheet.days.count(day => day.outcomes[1..3] == [:carried_from(3), :not_carried(too_early)]) == 3
+  expect sheet.cases[1].credit == 43 and sheet.unused_days == []
+}
 END
 stet test src/sample.stet
