@@ -2,7 +2,9 @@
 
 Assigns the days that a defendant has spent in custody to concurrent and consecutive sentences, under
 a court's own rules. The worksheet gives each case's credit and end date, says why any day wasn't
-credited, and flags for the judge any unexplained gap, and any custody during an explained one.
+credited, and flags for the judge any unexplained gap, any custody during an explained one, and any
+spare days that an order could carry over. **End dates ignore good time, parole, and suspended and life
+terms.**
 
     stet build
     tmp/main examples/rivera.json           # prints examples/rivera.txt
@@ -10,7 +12,7 @@ credited, and flags for the judge any unexplained gap, and any custody during an
 
 `-` reads standard input. It exits with 1 if the docket is refused, 2 if it can't be read or an option
 is wrong, and 3 if output was lost. In the JSON, each date has one outcome for each case, in the order
-of `cases`, and `credited_to` is a position in that list, from 0.
+of `cases`, and an outcome names another case by its position in that list, from 0.
 
 ## The docket
 Start from [examples/rivera.json](examples/rivera.json).
@@ -18,7 +20,7 @@ Start from [examples/rivera.json](examples/rivera.json).
 | Field | What to enter |
 |-|-|
 | `defendant`, `hearing` | A name, and the date of sentencing. |
-| `cases` | Each case's `number` and any `sentence`, in the order imposed. A sentence has a `term` of `years`, `months` and `days`. It runs together with the others, unless it's `consecutive_to` cases above it. |
+| `cases` | Each case's `number`, and any `offense_date` and `sentence`, in the order imposed. Enter each count as its own case. A sentence has a `term` of `years`, `months` and `days`. It runs together with the others, unless it's `consecutive_to` cases above it. Its `carry_from` lists any other cases, above or below, whose spare days the judge orders carried to it. |
 | `custody` | Each stay's `jail`, `from`, `to` and `held_on`. Write `2026-03-01` or `2026-03-01 14:30`. Leave out `to` if the defendant is still held. Stays may overlap, and be in any order. If a hold begins or ends partway through a stay, enter an overlapping stay for it, since each `to` is read as a release. |
 | `explained_gaps` | Optional. `from`, `to` and `reason` for time out of custody, such as on bond. |
 | `excluded` | Optional. The same, for dates that earn no credit, such as those spent on an older sentence. |
@@ -42,11 +44,36 @@ of 1926 is accepted and all of 1925 is refused. That catches 0026 for 2026, but 
 | `shared_credit` | `"each_concurrent"` sentence gets a day that was held on several cases, or just `"one_case"` does. |
 | `credit_order` | Cases take their days `"first_to_last"` or `"last_to_first"`. A case trades a shared day for another if that lets the next case have it. |
 | `credit_hearing_day` | With `false`, sentences begin on the hearing date. With `true`, it can earn credit, and they begin the day after. |
+| `spare_days` | A sentence carries spare days `"by_order"` alone, from its `carry_from`. With `"along_chain"`, it also carries from every sentence that it follows or that follows it, directly or not. |
+
+## Carrying spare days
+1. Each case takes its own days first, as if nothing were carried. A carried day never displaces one.
+2. A date is spare on a case if it was held on that case, isn't credited to it, and the case has no
+   sentence or its own days cover its term. A date that can earn no credit is never spare.
+3. A sentence is offered each date that it wasn't held on and that's spare on a case it carries from. If
+   there are several, the first in `cases` is named. Offers aren't passed on.
+4. Sentences take offered days up to their terms, in the credit order, earliest first, sharing and
+   trading them like other days. `shared_credit` and chains apply between own and carried days too.
+5. Nothing from before a case's `offense_date` is carried to it. Its own days aren't affected.
+
+Carried days count wherever credit does. Each offer adds a row after that date's usual rows, with its
+source under "Held on", and says the first of these that's true:
+
+| On the page | The receiver's outcome in the JSON |
+|-|-|
+| carried to B | `{"carried_from":0}` |
+| not carried to B: before its offense on 2026-02-01 | `{"not_carried":{"from":0,"reason":"before_offense"}}` |
+| not carried to B: other days cover the whole term | The same, with `"term_covered"` |
+| not carried to B: already counted toward C | The same, with `{"credited_to":2}` |
 
 ## Flags for the judge
-The worksheet lists unexplained gaps, then overlaps, each in date order with one line for an unbroken run
-of dates. Last, it says if the opposite credit order would end custody sooner. The JSON and the library's
-`Worksheet` always have `unexplained_gaps` and `overlaps`, as lists of `from` and `to`.
+The worksheet lists unexplained gaps, then overlaps, then spare days, each in date order with one line for
+an unbroken run of dates. Last, it says if the opposite credit order would end custody sooner. The JSON
+and the library's `Worksheet` always have `unexplained_gaps`, `overlaps` and `unused_days`, as lists of
+`from` and `to`.
+
+A spare date is flagged if no case got it, while some sentence still has days left and no offense date
+after it. All such dates are flagged, even if they're more than the days left.
 
 A date is an overlap if a stay and an explained gap both cover it, as when a `to` was forgotten. A stay
 with no `to` runs through the hearing date. The docket can't show which entry is wrong, so **the stay
@@ -73,20 +100,29 @@ pub fn credits(source: [u8]) -> List<Text> {
 
 ## What's proved
 `prepare` refuses a docket exactly if a case is listed twice, a sentence follows anything but a sentence
-above it, a term would reach the end of 9999, or a stay names an unknown case, ends before it begins, has
-a date after the hearing, is booked beyond the limit of 100 years or lacks times that the rules need.
+above it or carries from anything but another case, an offense date is after the hearing, a term would
+reach the end of 9999, or a stay names an unknown case, ends before it begins, has a date after the
+hearing, is booked beyond the limit of 100 years or lacks times that the rules need.
 Other contradictions are accepted, such as a stay during time on bond, which is flagged. Of every
 worksheet that it returns:
-- No day is credited to two sentences along a chain, or to any two cases under `one_case`.
+- No day is credited to two sentences along a chain, or to any two cases under `one_case`, carried or not.
 - Each date from the first booking to the hearing appears once, however many jails it was spent in,
   and no other date does. None is beyond the limit of 100 years.
 - Each day held on a case is credited to it or has a reason, and the reason is true.
 - A date is dropped as a partial day only if the court's rule drops it, and such a date is never
   credited. The date of a transfer, or one in the middle of a stay, is never dropped that way.
-- A case's credit is the number of days marked as credited to it. It was held on each of them, none is
-  excluded, all are before the date on which sentences begin, and the credit is no more than the term.
-- A case that's short of its term has every day that it could be credited with, except those that went
-  to a case which can't share them and is ahead of it in the court's order. The reason names that case.
+- A case's credit is the number of days marked as credited or carried to it. It was held on each that's
+  credited. None is excluded, all are before the date on which sentences begin, and the credit is no more
+  than the term.
+- A case whose own days are short of its term has every day held on it that could earn credit, except
+  those that went to a case which can't share them and is ahead of it in the court's order. The reason
+  names that case.
+- A day is carried only if it was offered, and never from before the offense. Every offer is listed under
+  its first source, and one that isn't carried has the first reason that's true.
+- A sentence with days left loses an offer from its offense date on only to a case which can't share the
+  day, and either has it as its own or is ahead in the court's order.
+- With every `carry_from` and `along_chain` taken out of the docket, each case has the same own days, and
+  no sentence ends sooner.
 - A term's months and years go by the calendar, from where it would begin with no credit. They come to
   28 to 31 days a month, and 365 or 366 a year.
 - A sentence begins when the last of those that it follows has ended, or else with the first sentences.
@@ -97,6 +133,8 @@ worksheet that it returns:
   explanation or exclusion covers it. Each gap is flagged once, at its full length.
 - A date is flagged as an overlap exactly if it is one. Each run of them is flagged once, at its full
   length and in date order. No date between an explained gap's first and last is credited without a flag.
+- A date is flagged as spare exactly if the rule above says so. Each run is flagged once, at its full
+  length and in date order.
 - Adding, removing or changing an explained gap never changes a case's credit or its dates.
 
 The proofs begin at a `Docket` and end at a `Worksheet`, and they cover the calls that return. They take
@@ -110,10 +148,11 @@ the calendar from Stet's `time`, and leave it to `unicode.name_key` to say if tw
 - That the opposite order is flagged whenever it ends custody sooner, and with that order's final date.
 - That no docket causes a panic or an endless search. A few conditions that should always hold, such
   as that credit never pushes a sentence off the calendar, are checked as it runs.
-- Which of its days a case takes, and that trades win it as many as they can. Totals are compared with
+- Which of its own or offered days a case takes, and that trades win it as many as they can. Totals are compared with
   a full search, in both orders. They match along a single chain, along chains that run side by side,
   and for the cases that have their turns before any chain branches. Where chains branch, they match
   on every input with three short sentences and three days, and on 500 drawn ones with five sentences.
+  Offered days go through the same search, after the own days are fixed.
 
 Where chains branch, the search for trades is limited, so it can still miss one. That's rare with five
 sentences, and hasn't been measured with more. NOTES.md has an example.
