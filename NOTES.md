@@ -1,11 +1,14 @@
 # Notes
 
 ## Open questions
-None.
+- Should counts of one case share a day even if one is consecutive to the other? The ticket for `count_of`
+  says that counts share their days, and makes no exception, but SPEC.md says that a day is never credited
+  twice along a chain. SPEC.md's rule is kept, so such counts don't share.
 
 ## Rules that must always hold
-1. A day is never credited twice along a chain of consecutive sentences, or to two cases under
-   `one_case`, whether it's carried or not.
+1. A day is never credited twice along a chain of consecutive sentences, even to counts of one case. Under
+   `one_case`, it's never credited to two entries that aren't counts of one case. Both hold whether it's
+   carried or not.
 2. A transfer between jails on one date counts as one day: not two, and not none.
 3. Every day held on a case is either credited to it, or listed with the true reason it couldn't be.
 4. A case is credited only with days held on it or carried to it, and never with more than its term.
@@ -26,16 +29,22 @@ None.
     listed with its true reason.
 15. A date is flagged as spare exactly if it's spare on some case, no case got it, and some sentence
     still has days left and no offense date after it.
+16. A count never loses a day to another count of its case, own or carried, unless one follows the other.
+17. On a docket with no `count_of`, every entry is a separate case.
 
 ## Other rules
-- A case has at most one sentence. Each count is entered as its own case.
+- An entry in `cases` has at most one sentence, so each count has its own entry. Where a rule doesn't
+  speak of counts, "a case" is one entry.
+- `count_of` isn't followed from entry to entry. If B is a count of A, and C is a count of B, then C is
+  in a different case from A and B.
 - Spare days pass to another sentence only by `carry_from` or `along_chain`.
 - If an offered day counts toward several cases that can't share it with the receiver, the reason names
   one that was held on that date, before one that it was carried to.
 - Where chains branch, the search for trades needn't be exact, since that could take too long on a large
   docket. Say that A and B are 60 days each, C is 30 after both, D is 30 after C and E is 30 after D, and
   that five stays of 30 days were held on ADE, ACDE, BCE, ABE and ABCDE. E gets 15 days, though it could
-  have 30 at no cost to the others.
+  have 30 at no cost to the others. The same goes for `one_case`, where counts that share their days
+  compete with another case.
 - Good time, parole, suspended terms and life terms are left out.
 - A transfer date is never dropped as partial.
 - The time from the last release to the hearing is a gap.
