@@ -208,3 +208,15 @@ test "where five sentences branch, no other assignment does better on 500 drawn 
     expect totals_of(limits, order) == best_totals(limits, order)
   }
 }
+
+// Counts that share their days are like chains that branch, so this seed is fixed too.
+test "with five counts of up to three cases, no other assignment does better on 500 drawn inputs" {
+  order = each(CreditOrder.all)
+  var rng = random.new(1)
+  for _ in 0..500 {
+    cases =
+      List.filled_by(5, at => samples.count_of("case {rng.below(3)}", samples.sentenced("{at}", 1)))
+    limits = Limits { ..drawn_limits(edit rng), is_rival: chains.rival_table(cases, :one_case) }
+    expect totals_of(limits, order) == best_totals(limits, order)
+  }
+}

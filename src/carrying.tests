@@ -26,7 +26,9 @@ fn share_a_chain(cases: [Case], a: Int, b: Int) -> Bool {
 }
 
 fn cannot_share(entered: Docket, a: Int, b: Int) -> Bool {
-  a != b and (entered.rules.shared_credit is :one_case or share_a_chain(entered.cases, a, b))
+  names = entered.cases.map(case => case.count_of else case.number)
+  (entered.rules.shared_credit is :one_case and names[a] != names[b])
+    or share_a_chain(entered.cases, a, b)
 }
 
 fn has_it(outcome: Outcome) -> Bool { outcome is :credited | :carried_from(_) }

@@ -10,15 +10,29 @@ pub spec fn follows(cases: [Case], later: Int, earlier: Int) -> Bool {
   }
 }
 
-// Two cases are rivals if they can't both be credited with the same day.
-pub spec fn are_rivals(cases: [Case], rule: SharedCredit, a: Int, b: Int) -> Bool {
-  follows(cases, a, b) or follows(cases, b, a) or (rule is :one_case and a != b)
+// An entry's own number names its case only if it has no `count_of`.
+pub spec fn are_counts_of_one_case(a: Case, b: Case) -> Bool {
+  match (a.count_of, b.count_of) {
+    (some(first), some(second)) => first == second
+    (some(name), none) => name == b.number
+    (none, some(name)) => name == a.number
+    (none, none) => a.number == b.number
+  }
 }
 
-// The two lists have the same cases, terms and chains, whatever they say about carrying.
+// Two cases are rivals if they can't both be credited with the same day. Along a chain, even the
+// counts of one case can't.
+pub spec fn are_rivals(cases: [Case], rule: SharedCredit, a: Int, b: Int) -> Bool {
+  follows(cases, a, b)
+    or follows(cases, b, a)
+    or (rule is :one_case and a != b and not are_counts_of_one_case(cases[a], cases[b]))
+}
+
+// The two lists have the same cases, counts, terms and chains, whatever they say about carrying.
 pub spec fn has_same_sentences(a: [Case], b: [Case]) -> Bool {
   a.size == b.size and every at, case in a {
     case.number == b[at].number
+      and case.count_of == b[at].count_of
       and case.sentence?.term == b[at].sentence?.term
       and case.sentence?.consecutive_to == b[at].sentence?.consecutive_to
   }
@@ -74,7 +88,9 @@ pub fn rival_table(cases: [Case], rule: SharedCredit) -> List<List<Bool>> {
 
   is_after = follows_table(cases)
   List.filled_by(cases.size, a => List.filled_by(cases.size, b => {
-    is_after[a][b] or is_after[b][a] or (rule is :one_case and a != b)
+    is_after[a][b]
+      or is_after[b][a]
+      or (rule is :one_case and cases[a].case_name() != cases[b].case_name())
   }))
 }
 

@@ -18,7 +18,15 @@ pub Docket is Json
 pub type Name = Text where not it.is_blank(), "can't be blank"
 
 // A case has no sentence if it was dismissed, is still pending or belongs to another court.
-pub data Case { number: Name, offense_date: Date? = none, sentence: Sentence? = none }
+pub data Case {
+  number: Name,
+  count_of: Name? = none,  // The case that this entry is one count of. It needn't have an entry.
+  offense_date: Date? = none,
+  sentence: Sentence? = none,
+}
+
+// Entries are counts of one case exactly if this is the same for them.
+pub fn Case.case_name(self) -> Str { @count_of else @number }
 
 // Nothing from such a date is carried to the case, though its own days aren't affected.
 pub fn Case.is_before_offense(self, date: Date) -> Bool {
@@ -60,6 +68,7 @@ pub type PartialDays =
 pub type Hours = Int where 1 <= it <= 24
 
 // Which sentences get a day that was held on several cases. Consecutive ones never share it.
+// Under `one_case`, only the counts of one case do.
 pub type SharedCredit = each_concurrent | one_case
 
 // Which cases a sentence carries spare days from.

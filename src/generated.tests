@@ -1,4 +1,5 @@
 // Tries the whole library on generated dockets, which crowd their stays into a few days.
+import arrays
 import time { Date }
 import ./docket { Case, Docket, PartialDays, Rules, Sentence, Span, Term }
 import ./report
@@ -162,6 +163,36 @@ test "a case with no rival takes its earliest days" (seed: u64) {
     left = line.term_days - usable.count(outcome => outcome is :credited)
     expect offered.first_items(left).all(outcome => outcome is :carried_from(_))
   }
+}
+
+test "count_of changes nothing under each_concurrent, or if no two entries share a name" (
+  seed: u64,
+) {
+  var entered = drawn_docket(seed), plain = drawn_docket(seed)
+  for edit case in plain.cases { case.count_of = none }
+  if entered.rules.shared_credit is :one_case {
+    for at, edit case in entered.cases { case.count_of = "case {at}" }
+  }
+
+  expect prepare(entered) == prepare(plain)
+}
+
+test "a second count that's just like the first gets as much credit, and costs no case any" (
+  charges: [Charge; 3],
+  stays: [Stay; 3],
+  rules: Rules,
+) {
+  concurrent = arrays.map(charges, charge => Charge { ..charge, follows: [false, false] })
+  var entered = generated(concurrent, stays, Rules { ..rules, shared_credit: :one_case })
+  var credits = prepare(entered).cases.map(line => line.credit)
+
+  entered.cases.insert(1, Case { ..entered.cases[1], number: "B2", count_of: "B" })
+  credits.insert(1, credits[1])
+  for edit span in entered.custody {
+    if span.held_on.has("B") { span.held_on.push("B2") }
+  }
+
+  expect prepare(entered).cases.map(line => line.credit) == credits
 }
 
 const example: [u8] = embed "../examples/rivera.json"

@@ -138,3 +138,34 @@ test "the local rule carries spare days both ways along a chain" with scenarios 
     expect_golden("-", "back-along-chain")
   })
 }
+
+test "counts share their days with each other, and not with another case's" with scenarios {
+  with_tool(() => expect_golden("--json -", "two-cases-of-counts"))
+}
+
+test "a blank count_of is refused" with scenarios {
+  input = `{"defendant": "Pat Doe", "hearing": "2026-06-01",`
+    + `"rules": {"shared_credit": "one_case"},`
+    + `"cases": [{"number": "7a", "count_of": " ", "sentence": {"term": {"days": 30}}}],`
+    + `"custody": [{"jail": "County", "from": "2026-05-01", "held_on": ["7a"]}]}`
+  with_tool(() => {
+    refused = run_command("-", input: input)
+    expect refused.exit_code == 1 and refused.stdout.is_empty()
+    expect refused.stderr.contains("cases[0].count_of")
+      and refused.stderr.contains("can't be blank")
+  })
+}
+
+test "a stay has to name a count by its own number" with scenarios {
+  input = `{"defendant": "Pat Doe", "hearing": "2026-06-01",`
+    + `"rules": {"shared_credit": "one_case"}, "cases": [`
+    + `{"number": "7a", "count_of": "CR-7", "sentence": {"term": {"days": 30}}},`
+    + `{"number": "7b", "count_of": "CR-7", "sentence": {"term": {"days": 30}}}],`
+    + `"custody": [{"jail": "County", "from": "2026-05-01", "held_on": ["CR-7"]}]}`
+  with_tool(() => {
+    expect run_command("-", input: input) == CommandResult {
+      exit_code: 1,
+      stderr: "credit: custody[0] is held on CR-7, which isn't in cases\n",
+    }
+  })
+}

@@ -35,6 +35,8 @@ pub fn sentenced(number: Str, days: Size, follows: [Str] = [], carry_from: [Str]
   }
 }
 
+pub fn count_of(name: Str, case: Case) -> Case { Case { ..case, count_of: name } }
+
 // The hearing is on 2026-06-01.
 pub fn docket_of(cases: [Case], custody: [Span], rules: Rules = Rules {}) -> Docket {
   Docket { defendant: "Pat Doe", hearing: date("2026-06-01"), rules, cases, custody }
@@ -77,6 +79,13 @@ pub fn drawn_docket(seed: u64) -> Docket {
     if edit case.sentence is some(sentence) {
       others = numbers.filter(number => number != numbers[at])
       sentence.carry_from = rng.sample(others, rng.between(0, others.size))
+    }
+  }
+
+  // The first two names can be entries' numbers too.
+  if rng.chance(0.5) {
+    for edit case in entered.cases {
+      if rng.chance(0.7) { case.count_of = pick(edit rng, ["CR-0", "CR-1", "CR-9"]) }
     }
   }
 

@@ -347,7 +347,9 @@ spec fn credits_no_chain_twice(day: DayLine, entered: Docket) -> Bool {
       if a != b
           and first is :credited | :carried_from(_)
           and second is :credited | :carried_from(_) {
-        not follows(entered.cases, a, b) and entered.rules.shared_credit is :each_concurrent
+        not follows(entered.cases, a, b)
+          and (entered.rules.shared_credit is :each_concurrent
+            or chains.are_counts_of_one_case(entered.cases[a], entered.cases[b]))
       }
     }
   }

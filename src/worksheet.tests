@@ -1,5 +1,5 @@
 import ./docket { Case, Rules }
-import ./samples { date, docket_of, period, sentenced, stay }
+import ./samples { count_of, date, docket_of, period, sentenced, stay }
 
 fn summary(entered: Docket) -> List<Text> {
   prepare(entered).cases.map(line => {
@@ -246,4 +246,25 @@ test "the local rule carries nothing to a concurrent sentence, even under one_ca
   sheet = prepare(docket_of(cases, [stay("2026-05-12", "", ["B"])], rules))
   expect sheet.cases.map(line => line.credit) == [19, 1, 0]
   expect sheet.days.all(day => day.outcomes[2] is :not_held)
+}
+
+test "counts of one case share their days up to their terms, unless they're consecutive" {
+  rules = Rules { shared_credit: each(docket.SharedCredit.all) }
+  first = count_of("X", sentenced("A", 15))
+  expect summary(both_held([first, count_of("X", sentenced("B", 60))], rules))
+    == ["A 15 2026-06-01", "B 20 2026-07-10"]
+  expect summary(both_held([first, count_of("X", sentenced("B", 60, ["A"]))], rules))
+    == ["A 15 2026-06-01", "B 5 2026-07-25"]
+}
+
+test "one count's own day goes to another that's offered it, unless they're consecutive" {
+  cases = [
+    count_of("X", sentenced("A", 30)),
+    Case { number: "B" },
+    count_of("X", sentenced("offered", 30, carry_from: ["B"])),
+    count_of("X", sentenced("consecutive", 30, ["A"], ["B"])),
+    count_of("X", sentenced("not offered", 30)),
+  ]
+  rules = Rules { shared_credit: :one_case, credit_order: each(docket.CreditOrder.all) }
+  expect prepare(both_held(cases, rules)).cases.map(line => line.credit) == [20, 0, 20, 0, 0]
 }
