@@ -140,7 +140,19 @@ test "the local rule carries spare days both ways along a chain" with scenarios 
 }
 
 test "counts share their days with each other, and not with another case's" with scenarios {
-  with_tool(() => expect_golden("--json -", "two-cases-of-counts"))
+  with_tool(() => {
+    expect_golden("-", "two-counts")
+    expect_golden("-", "count-names")
+    expect_golden("--json -", "two-cases-of-counts")
+  })
+}
+
+test "each count takes its own turn, and trades and carries like any case" with scenarios {
+  with_tool(() => {
+    expect_golden("-", "case-between-counts")
+    expect_golden("-", "counts-trade")
+    expect_golden("-", "counts-carry")
+  })
 }
 
 test "a blank count_of is refused" with scenarios {

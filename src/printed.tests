@@ -20,8 +20,8 @@ fn section(entered: Docket, title: Str) -> List<Text> {
 }
 
 // The cells that aren't blank, in each row below the titles.
-fn table_rows(entered: Docket, title: Str, columns: [Text]) -> List<List<Text>> {
-  rows = section(entered, title).map(line => {
+fn table_rows(lines: [Text], columns: [Text]) -> List<List<Text>> {
+  rows = lines.map(line => {
     line.split_text("  ").filter(cell => not cell.is_blank()).map(cell => "{cell.trim()}")
   })
 
@@ -132,9 +132,8 @@ fn read_term(text: Str) -> Term {
 
 test "each case has a row, with its own sentence, counts and dates" (seed: u64) {
   entered = drawn_docket(seed)
-  rows = table_rows(entered, "SENTENCES", [
-    "Case", "Sentence", "Days", "Credit", "Left", "Begins", "Ends",
-  ])
+  lines = section(entered, "SENTENCES").filter(line => not line.starts_with("Counts of "))
+  rows = table_rows(lines, ["Case", "Sentence", "Days", "Credit", "Left", "Begins", "Ends"])
   expect rows.size == entered.cases.size
   for at, line in prepare(entered).cases {
     sentence = entered.cases[at].sentence else {
@@ -150,6 +149,23 @@ test "each case has a row, with its own sentence, counts and dates" (seed: u64) 
     expect line.begins == if begins == "time served" { none } else { date(begins) }
     expect line.ends == date(ends)
   }
+}
+
+test "the sentences are followed by the counts of each case that a count_of names" (seed: u64) {
+  entered = drawn_docket(seed)
+  names = entered.cases.filter_map(case => case.count_of)
+  var expected = List<Text>()
+  for case in entered.cases {
+    name = names.first_where(given => is_count_of(case, given)) else continue
+    numbers = entered.cases.filter(other => is_count_of(other, name)).map(count => count.number)
+    expected.push_unique("Counts of {name}: {numbers.join(", ")}.")
+  }
+
+  expect section(entered, "SENTENCES")[1 + entered.cases.size..] == expected
+}
+
+fn is_count_of(case: docket.Case, name: Str) -> Bool {
+  if case.count_of is some(given) { given == name } else { case.number == name }
 }
 
 fn position(entered: Docket, number: Str) -> Size {
@@ -202,7 +218,8 @@ fn read_outcome(text: Str, entered: Docket) -> Outcome {
 test "the rows of days in custody spell out each date's outcomes, once" (seed: u64) {
   entered = drawn_docket(seed)
   var days = List<DayLine>(), run_start = 0, last_place = 0
-  for row in table_rows(entered, "DAYS IN CUSTODY", ["From", "To", "Days", "Held on", "Outcome"]) {
+  lines = section(entered, "DAYS IN CUSTODY")
+  for row in table_rows(lines, ["From", "To", "Days", "Held on", "Outcome"]) {
     if row is [from, to, count, _, _] {
       run_start = days.size
       last_place = -1

@@ -10,7 +10,7 @@ pub fn text(entered: Docket, sheet: Worksheet) -> Text {
   [
     section("CREDIT FOR DAYS SERVED", heading(entered, sheet)),
     section("FOR THE JUDGE", flags(sheet)),
-    section("SENTENCES", sentences(entered, sheet)),
+    section("SENTENCES", sentences(entered, sheet) + counts_text(entered.cases)),
     section("DAYS IN CUSTODY", days_in_custody(entered, sheet)),
     section("EXPLAINED GAPS", periods_text(entered.explained_gaps)),
     section("EXCLUDED DATES", periods_text(entered.excluded)),
@@ -73,6 +73,18 @@ fn sentence_row(case: Case, line: CaseLine) -> List<Text> {
 
   begins = if line.begins is some(date) { "{date}" } else { "time served" }
   [line.number, imposed, "{line.term_days}", "{line.credit}", "{line.slot.days}", begins, "{ends}"]
+}
+
+// There's a line for each name that's given as a `count_of`, in the order of their first counts.
+fn counts_text(cases: [Case]) -> Text {
+  var lines = ""
+  for name, counts in cases.group_by(case => "{case.case_name()}") {
+    if counts.all(count => count.count_of is none) { continue }
+    numbers = counts.map(count => count.number).join(", ")
+    lines.add(printf.replace_control_chars("Counts of {name}: {numbers}.") + "\n")
+  }
+
+  lines
 }
 
 fn term_text(term: Term) -> Text {

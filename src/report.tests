@@ -32,6 +32,7 @@ test "a name or a reason can't add lines to the worksheet" {
   forged = "x\nFinal date: today"
   var entered = docket_of([sentenced(forged, 9)], [stay("2026-05-30", "", [forged])])
   entered.defendant = forged
+  entered.cases[0].count_of = forged
   entered.excluded.push(period("2026-05-30", "2026-05-30", forged))
   entered.explained_gaps.push(period("2026-05-01", "2026-05-02", forged))
   expect printed(entered).count("\nFinal date") == 1
@@ -46,4 +47,16 @@ test "a sooner end by the opposite order is flagged" {
     Rules { shared_credit: :one_case, credit_order: :last_to_first },
   )
   expect printed(entered).contains(each("sooner, on 2026-06-25.", "from the last to the first"))
+}
+
+test "a case's own entry can be its first count, unless it's a count of another" {
+  cases = [
+    Case { number: "B" },
+    Case { number: "1", count_of: "A" },
+    Case { number: "alone" },
+    Case { number: "A", count_of: "B" },
+    Case { number: "C", count_of: "C" },
+  ]
+  expect printed(docket_of(cases, []))
+    .contains("none\nCounts of B: B, A.\nCounts of A: 1.\nCounts of C: C.\n\n")
 }

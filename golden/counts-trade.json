@@ -1,0 +1,14 @@
+{
+  "defendant": "Pat Doe",
+  "hearing": "2026-06-01",
+  "rules": {"shared_credit": "one_case"},
+  "cases": [
+    {"number": "7a", "count_of": "CR-7", "sentence": {"term": {"days": 10}}},
+    {"number": "7b", "count_of": "CR-7", "sentence": {"term": {"days": 10}}},
+    {"number": "CR-9", "sentence": {"term": {"days": 30}}}
+  ],
+  "custody": [
+    {"jail": "County", "from": "2026-05-01", "held_on": ["7a", "7b"]},
+    {"jail": "County", "from": "2026-05-01", "to": "2026-05-10", "held_on": ["CR-9"]}
+  ]
+}
