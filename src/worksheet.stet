@@ -1,5 +1,5 @@
 // Turns a docket into the worksheet for the hearing.
-part proofs/worksheet, proofs/no_carrying
+part proofs/worksheet, proofs/no_carrying, proofs/counts
 
 import json { Json }
 import time { Date }
