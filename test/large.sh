@@ -68,6 +68,26 @@ END
 grep -Fx 'In custody: 36,526 days (36,000 credited, 526 not credited)' out
 grep -Fx 'Final date: 2026-01-01' out
 
+# Twenty cases of two counts each, held as in the first docket, so each trade has to move both counts.
+cases="" custody=""
+for n in $(seq 1 20); do
+  for count in a b; do
+    cases="$cases${cases:+,}{\"number\": \"$n$count\", \"count_of\": \"CR-$n\","
+    cases="$cases\"sentence\": {\"term\": {\"days\": 365}}}"
+  done
+
+  custody="$custody${custody:+,}{\"jail\": \"County\", \"held_on\": [\"${n}a\", \"${n}b\"],"
+  custody="$custody\"from\": \"2006-01-01\", \"to\": \"$((2026 - n))-12-31\"}"
+done
+
+"$PROGRAM" - > out <<END
+{"defendant": "Pat Doe", "hearing": "2026-01-01", "rules": {"shared_credit": "one_case"},
+ "cases": [$cases], "custody": [$custody]}
+END
+grep -Fx 'In custody: 7,305 days (7,300 credited, 5 not credited)' out
+[ "$(grep -c 'time served' out)" -eq 40 ]
+grep -Fx 'Counts of CR-20: 20a, 20b.' out
+
 # The longest stay that's accepted, during the longest gap that the calendar has room for.
 cat > longest.json <<END
 {"defendant": "Pat Doe", "hearing": "9999-12-30",

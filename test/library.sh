@@ -28,5 +28,19 @@ test "a caller can carry spare days, and read what became of each offer" {
   expect sheet.days.count(day => day.outcomes[1..3] == [:carried_from(3), :not_carried(too_early)]) == 3
   expect sheet.cases[1].credit == 43 and sheet.unused_days == []
 }
+
+test "a caller can enter the counts of one case" {
+  var entered = Docket.read(example)
+  entered.rules.shared_credit = :one_case
+  sentence = credit.Sentence { term: credit.Term { days: 5 } }
+  entered.cases = [
+    credit.Case { number: "7", sentence },
+    credit.Case { number: "7b", count_of: "7", sentence },
+  ]
+  for edit span in entered.custody { span.held_on = ["7", "7b"] }
+
+  expect credit.prepare(entered).days.count(day => day.outcomes == [:credited, :credited]) == 5
+  expect credit.text(entered).contains("\nCounts of 7: 7, 7b.\n")
+}
 END
 stet test src/sample.stet
