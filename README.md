@@ -20,7 +20,7 @@ Start from [examples/rivera.json](examples/rivera.json).
 | Field | What to enter |
 |-|-|
 | `defendant`, `hearing` | A name, and the date of sentencing. |
-| `cases` | Each case's `number`, and any `offense_date` and `sentence`, in the order imposed. Enter each count as its own case. A sentence has a `term` of `years`, `months` and `days`. It runs together with the others, unless it's `consecutive_to` cases above it. Its `carry_from` lists any other cases, above or below, whose spare days the judge orders carried to it. |
+| `cases` | Each case's `number`, and any `count_of`, `offense_date` and `sentence`, in the order imposed. Give each count its own entry, with its case's name in `count_of`. A sentence has a `term` of `years`, `months` and `days`. It runs together with the others, unless it's `consecutive_to` cases above it. Its `carry_from` lists any other cases, above or below, whose spare days the judge orders carried to it. |
 | `custody` | Each stay's `jail`, `from`, `to` and `held_on`. Write `2026-03-01` or `2026-03-01 14:30`. Leave out `to` if the defendant is still held. Stays may overlap, and be in any order. If a hold begins or ends partway through a stay, enter an overlapping stay for it, since each `to` is read as a release. |
 | `explained_gaps` | Optional. `from`, `to` and `reason` for time out of custody, such as on bond. |
 | `excluded` | Optional. The same, for dates that earn no credit, such as those spent on an older sentence. |
@@ -41,10 +41,26 @@ of 1926 is accepted and all of 1925 is refused. That catches 0026 for 2026, but 
 | Rule | Choices |
 |-|-|
 | `partial_days` | `"any_part"` of a date counts as a day. `"overnight"` counts it if the defendant was still held when it ended. `{"minimum_hours": 8}` counts it with that many hours in custody, and needs times on every stay. A date with a release from one jail and a booking into another is never dropped as partial. |
-| `shared_credit` | `"each_concurrent"` sentence gets a day that was held on several cases, or just `"one_case"` does. |
+| `shared_credit` | `"each_concurrent"` sentence gets a day that was held on several cases, or just `"one_case"` does, whose counts can share it. |
 | `credit_order` | Cases take their days `"first_to_last"` or `"last_to_first"`. A case trades a shared day for another if that lets the next case have it. |
 | `credit_hearing_day` | With `false`, sentences begin on the hearing date. With `true`, it can earn credit, and they begin the day after. |
 | `spare_days` | A sentence carries spare days `"by_order"` alone, from its `carry_from`. With `"along_chain"`, it also carries from every sentence that it follows or that follows it, directly or not. |
+
+## Counts of one case
+Entries with the same `count_of`, such as `"CR-7"`, are counts of one case. So is an entry with no
+`count_of` whose number is that name, though there needn't be one. Names match exactly, and can't be blank.
+
+Even under `one_case`, a date that one count gets is still open to the others, as an own day or a carried
+one, up to each one's term. A count must still be held on that date, or be offered it. **Counts never
+share a day if one is consecutive to the other,** directly or not.
+
+In every other way a count is treated as a case, here and below. `held_on`, `consecutive_to` and
+`carry_from` name it by its own number, and it takes its turn and trades by its own place in the credit
+order. If several counts have a date that another case loses, the reason names one of them.
+
+Whatever the rules, the SENTENCES table is followed by a line for each name that's given as a `count_of`,
+such as `Counts of CR-7: 7a, 7b.` It lists all of that case's counts, sentenced or not, in the order of
+`cases`. The lines go in the order of their first counts, and aren't in the JSON.
 
 ## Carrying spare days
 1. Each case takes its own days first, as if nothing were carried. A carried day never displaces one.
@@ -105,7 +121,9 @@ reach the end of 9999, or a stay names an unknown case, ends before it begins, h
 hearing, is booked beyond the limit of 100 years or lacks times that the rules need.
 Other contradictions are accepted, such as a stay during time on bond, which is flagged. Of every
 worksheet that it returns:
-- No day is credited to two sentences along a chain, or to any two cases under `one_case`, carried or not.
+- No day is credited to two sentences along a chain, carried or not. Under `one_case`, none is credited
+  to two entries that aren't counts of one case, so with no `count_of` it goes to one entry at most.
+- A count loses no day, own or offered, to another count of its case, unless one follows the other.
 - Each date from the first booking to the hearing appears once, however many jails it was spent in,
   and no other date does. None is beyond the limit of 100 years.
 - Each day held on a case is credited to it or has a reason, and the reason is true.
@@ -144,7 +162,8 @@ the calendar from Stet's `time`, and leave it to `unicode.name_key` to say if tw
 - Reading a docket, which entry a refusal names, matching jails' names, and the exit codes.
 - The printed text and JSON. Drawn dockets are printed and read back, and their rows, counts, dates and
   flags are compared with the worksheet. Each date from the first booking up to the hearing has to be
-  on the page.
+  on the page, and the lists of counts have to match the docket.
+- That `count_of` changes no credit, date or flag under `each_concurrent`, or if no case has two counts.
 - That the opposite order is flagged whenever it ends custody sooner, and with that order's final date.
 - That no docket causes a panic or an endless search. A few conditions that should always hold, such
   as that credit never pushes a sentence off the calendar, are checked as it runs.
@@ -152,8 +171,11 @@ the calendar from Stet's `time`, and leave it to `unicode.name_key` to say if tw
   a full search, in both orders. They match along a single chain, along chains that run side by side,
   and for the cases that have their turns before any chain branches. Where chains branch, they match
   on every input with three short sentences and three days, and on 500 drawn ones with five sentences.
+  They also match on 500 drawn inputs with five counts of up to three cases, under `one_case`.
   Offered days go through the same search, after the own days are fixed.
 
 Where chains branch, the search for trades is limited, so it can still miss one. That's rare with five
-sentences, and hasn't been measured with more. NOTES.md has an example.
+sentences, and hasn't been measured with more. NOTES.md has an example. The same limit applies under
+`one_case`, where counts that share their days compete with another case. In one trial with seven counts
+of up to three cases, 3 of 4,000 drawn dockets gave a count a day less than it could have had.
 Neither credit order is sure to give the earliest possible release. All that's proved still holds.
