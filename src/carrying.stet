@@ -120,6 +120,8 @@ fn sources_of(cases: [Case], rule: SpareDays, is_after: [List<Bool>], case: Size
   var found = List<Size>()
   for source, other in cases {
     invariant every done in found { done < source and carries_from(cases, rule, case, done) }
+
+    // No source above this one was missed.
     invariant every done in 0..source {
       if carries_from(cases, rule, case, done) { found.has(done) }
     }

@@ -50,10 +50,7 @@ pub proof fn same_calendar(a: Docket, b: Docket) {
   claim if calendar(a) returns first and calendar(b) returns second { first == second }
 
   if calendar(a) returns first and calendar(b) returns second {
-    prove dates_to_hearing(a) == dates_to_hearing(b)
-    prove every at, day in first { day == second[at] } by {
-      prove day.is_held_on == second[at].is_held_on
-    }
+    prove every at, day in first { day == second[at] }
   }
 }
 
