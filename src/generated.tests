@@ -1,5 +1,4 @@
 // Tries the whole library on generated dockets, which crowd their stays into a few days.
-import arrays
 import time { Date }
 import ./docket { Case, Docket, PartialDays, Rules, Sentence, Span, Term }
 import ./report
@@ -182,10 +181,12 @@ test "a second count that's just like the first gets as much credit, and costs n
   stays: [Stay; 3],
   rules: Rules,
 ) {
-  concurrent = arrays.map(charges, charge => Charge { ..charge, follows: [false, false] })
-  var entered = generated(concurrent, stays, Rules { ..rules, shared_credit: :one_case })
-  var credits = prepare(entered).cases.map(line => line.credit)
+  var entered = generated(charges, stays, Rules { ..rules, shared_credit: :one_case })
+  for edit case in entered.cases {
+    if edit case.sentence is some(sentence) { sentence.consecutive_to = [] }
+  }
 
+  var credits = prepare(entered).cases.map(line => line.credit)
   entered.cases.insert(1, Case { ..entered.cases[1], number: "B2", count_of: "B" })
   credits.insert(1, credits[1])
   for edit span in entered.custody {
