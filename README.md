@@ -115,48 +115,58 @@ pub fn credits(source: [u8]) -> List<Text> {
 ```
 
 ## What's proved
-`prepare` refuses a docket exactly if a case is listed twice, a sentence follows anything but a sentence
-above it or carries from anything but another case, an offense date is after the hearing, a term would
-reach the end of 9999, or a stay names an unknown case, ends before it begins, has a date after the
-hearing, is booked beyond the limit of 100 years or lacks times that the rules need.
-Other contradictions are accepted, such as a stay during time on bond, which is flagged. Of every
-worksheet that it returns:
-- No day is credited to two sentences along a chain, carried or not. Under `one_case`, none is credited
-  to two entries that aren't counts of one case, so with no `count_of` it goes to one entry at most.
-- A count loses no day, own or offered, to another count of its case, unless one follows the other.
+The proofs are about `prepare`, from a `Docket` that's been read to the `Worksheet` that it returns. They
+rely on Stet's calendar, and on its way of comparing jails' names. **They don't show that a case gets as
+many days as trading could win it,** and sometimes it doesn't. See [Missed trades](#missed-trades).
+
+A docket is refused for each of these, and for nothing else:
+- A case is listed twice, or has an offense date after the hearing.
+- A sentence follows anything but a sentence above it, carries from anything but another case, or would
+  reach the end of 9999 with no credit.
+- A stay names an unknown case, ends before it begins, has a date after the hearing, is booked beyond the
+  limit of 100 years, or lacks times that the rules need.
+
+Counting days:
 - Each date from the first booking to the hearing appears once, however many jails it was spent in,
   and no other date does. None is beyond the limit of 100 years.
 - Each day held on a case is credited to it or has a reason, and the reason is true.
 - A date is dropped as a partial day only if the court's rule drops it, and such a date is never
   credited. The date of a transfer, or one in the middle of a stay, is never dropped that way.
-- A case's credit is the number of days marked as credited or carried to it. It was held on each that's
-  credited. None is excluded, all are before the date on which sentences begin, and the credit is no more
-  than the term.
-- A case whose own days are short of its term has every day held on it that could earn credit, except
-  those that went to a case which can't share them and is ahead of it in the court's order. The reason
-  names that case.
+- A case's credit is its own days, each of which was held on it, plus the days carried to it. That's never
+  more than its term. None of those days is excluded, and all are before the date on which sentences begin.
+
+Sharing days:
+- No day is credited to two sentences along a chain of consecutive ones, carried or not.
+- Under `one_case`, no day is credited to two entries unless they're counts of one case. So with no
+  `count_of`, a day goes to one entry at most.
+- A date that one count has stays open to its case's other counts, unless one follows the other. Counts
+  that were held on different dates can still compete for the days that another case can give up.
+- If a case's own days are short of its term, it has every day held on it that could earn credit, except
+  those that went to a case ahead of it in the credit order that can't share them. The reason names that case.
+
+Carrying spare days:
 - A day is carried only if it was offered, and never from before the offense. Every offer is listed under
   its first source, and one that isn't carried has the first reason that's true.
-- A sentence with days left loses an offer from its offense date on only to a case which can't share the
-  day, and either has it as its own or is ahead in the court's order.
-- With every `carry_from` and `along_chain` taken out of the docket, each case has the same own days, and
-  no sentence ends sooner.
+- A sentence with days left gets every day that it's offered from its offense date on, unless a case that
+  can't share the day has it. That case has it as an own day, or is ahead in the credit order.
+- Carrying never changes a case's own days, and never makes a sentence end later.
+
+The sentences' dates:
 - A term's months and years go by the calendar, from where it would begin with no credit. They come to
   28 to 31 days a month, and 365 or 366 a year.
 - A sentence begins when the last of those that it follows has ended, or else with the first sentences.
-  From its Begins date to its end date is its term less its credit. It has no Begins date exactly if
-  credit covers the term. No date is served on two sentences along a chain.
-- `final_date` is the latest end date. A date that's flagged for the opposite order is earlier.
-- A date between the first booking and the hearing is flagged as a gap exactly if no stay,
-  explanation or exclusion covers it. Each gap is flagged once, at its full length.
-- A date is flagged as an overlap exactly if it is one. Each run of them is flagged once, at its full
-  length and in date order. No date between an explained gap's first and last is credited without a flag.
-- A date is flagged as spare exactly if the rule above says so. Each run is flagged once, at its full
-  length and in date order.
+  No date is served on two sentences along a chain.
+- A sentence runs for its term less its credit. It has no Begins date exactly if credit covers the term.
+- `final_date` is the latest end date.
 - Adding, removing or changing an explained gap never changes a case's credit or its dates.
 
-The proofs begin at a `Docket` and end at a `Worksheet`, and they cover the calls that return. They take
-the calendar from Stet's `time`, and leave it to `unicode.name_key` to say if two jails are the same.
+Flags for the judge:
+- A date between the first booking and the hearing is flagged as a gap exactly if no stay,
+  explanation or exclusion covers it.
+- A date is flagged as an overlap, or as spare, exactly if [the rules above](#flags-for-the-judge) say so.
+  No date between an explained gap's first and last is credited without a flag.
+- Each run of such dates is flagged once, at its full length and in date order.
+- If the opposite order is flagged, the date that's given is earlier than `final_date`.
 
 ## What's only tested
 - Reading a docket, which entry a refusal names, matching jails' names, and the exit codes.
@@ -174,8 +184,11 @@ the calendar from Stet's `time`, and leave it to `unicode.name_key` to say if tw
   They also match on 500 drawn inputs with five counts of up to three cases, under `one_case`.
   Offered days go through the same search, after the own days are fixed.
 
-Where chains branch, the search for trades is limited, so it can still miss one. That's rare with five
-sentences, and hasn't been measured with more. NOTES.md has an example. The same limit applies under
-`one_case`, where counts that share their days compete with another case. In one trial with seven counts
-of up to three cases, 3 of 4,000 drawn dockets gave a count a day less than it could have had.
+## Missed trades
+The search for trades is limited where chains branch, and under `one_case` where counts that share their
+days compete with another case. **A missed trade can cost a defendant weeks, and the worksheet may not flag
+it.** One docket with five entries leaves 44 days to serve, though every term could have been covered.
+Misses are rare with five entries, but common on larger dockets that have no days to spare.
+[REVIEWS.md](REVIEWS.md) has that docket and the measurements, and NOTES.md has an example with chains.
+
 Neither credit order is sure to give the earliest possible release. All that's proved still holds.
