@@ -181,3 +181,12 @@ test "a stay has to name a count by its own number" with scenarios {
     }
   })
 }
+
+test "no day is lost among counts, own or carried, or where chains branch" with scenarios {
+  name = each("best-among-counts", "best-carried", "best-where-chains-branch")
+  with_tool(() => expect_golden("-", name))
+}
+
+test "an ordinary docket of ten counts has no line about trading" with scenarios {
+  with_tool(() => expect_golden("-", "ten-counts"))
+}
