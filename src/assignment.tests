@@ -220,3 +220,23 @@ test "with five counts of up to three cases, no other assignment does better on 
     expect totals_of(limits, order) == best_totals(limits, order)
   }
 }
+
+// Every term and every day is repeated.
+fn stretched(limits: Limits, times: Size) -> Limits {
+  Limits {
+    ..limits,
+    terms: limits.terms.map(days => Size(days * times)),
+    is_eligible: limits.is_eligible.flat_map(row => List.filled(times, row)),
+  }
+}
+
+test "longer stays and terms never do worse than the best for short ones, repeated" (
+  seed: u64,
+  order: CreditOrder,
+) {
+  var rng = random.new(seed)
+  limits = drawn_limits(edit rng)
+  times = rng.between(2, 30)
+  expect totals_of(stretched(limits, times), order)
+    >= best_totals(limits, order).map(total => Size(total * times))
+}

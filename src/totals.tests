@@ -1,5 +1,7 @@
 // Checks that a whole docket gets the best totals, as README.md defines them.
-import ./docket { Case, Docket, Rules }
+import random { Rng }
+import ./chains
+import ./docket { Case, Docket, Rules, Term }
 import ./samples { count_of, date, docket_of, sentenced, stay }
 import ./worksheet { prepare }
 
@@ -74,4 +76,75 @@ test "the end of a chain that has two beginnings gets every day that the others 
     (30, "A B C D E"),
   ]
   expect credits(held_in_turn(cases, stays)) == [60, 60, 30, 30, 30]
+}
+
+// Each sentence is one day. Under `one_case` they're counts of a few cases, and seldom consecutive.
+fn drawn_cases(edit rng: Rng, count: Int, rules: Rules) -> List<Case> {
+  has_counts = rules.shared_credit is :one_case
+  chance_of_link = if has_counts { rng.float() / 8.0 } else { 3.0 / F64(count) }
+  var cases = List<Case>()
+  for at in 0..count {
+    followed = cases.filter(_ => rng.chance(chance_of_link))
+    case = sentenced("S{at}", 1, followed.map(other => other.number[..]))
+    cases.push(if has_counts { count_of("CR-{rng.below(count / 2)}", case) } else { case })
+  }
+
+  cases
+}
+
+// Gives each stay to some sentences that can share it, and makes their terms just what they got. So
+// the days can cover every term, but with none to spare.
+fn just_covered(edit rng: Rng, sentences: Int, stays: Int, longest_stay: Int) -> Docket {
+  rules = Rules {
+    shared_credit: docket.SharedCredit.all[rng.below(2)],
+    credit_order: docket.CreditOrder.all[rng.below(2)],
+  }
+
+  var cases = drawn_cases(edit rng, sentences, rules), terms = List.filled(sentences, 0)
+  is_rival = chains.rival_table(cases, rules.shared_credit)
+  var held = List<(Int, Text)>()
+  for _ in 0..stays {
+    days = rng.between(1, longest_stay)
+    held_on = rng.sample(List.filled_by(sentences, at => at), rng.between(2, sentences))
+    for turn, at in held_on {
+      if not held_on[..turn].any(other => is_rival[at][other]) { terms[at] += days }
+    }
+
+    held.push((days, held_on.map(at => cases[at].number).join(" ")))
+  }
+
+  // A sentence that got nothing can't just be dropped, since others may follow it.
+  for at, edit case in cases {
+    if terms[at] == 0 {
+      terms[at] = 1
+      held.push((1, case.number))
+    }
+
+    if edit case.sentence is some(sentence) { sentence.term = Term { days: terms[at] } }
+  }
+
+  held_in_turn(cases, held, rules)
+}
+
+// The same docket, but each stay is on a dismissed case that its sentences carry from.
+fn all_carried(take entered: Docket) -> Docket {
+  for at, edit span in entered.custody {
+    for edit case in entered.cases {
+      if span.held_on.has(case.number) and edit case.sentence is some(sentence) {
+        sentence.carry_from.push("X{at}")
+      }
+    }
+
+    entered.cases.push(Case { number: "X{at}" })
+    span.held_on = ["X{at}"]
+  }
+
+  entered
+}
+
+test "if the days can cover every term they do, whether they're own or carried" (seed: u64) {
+  var rng = random.new(seed)
+  entered = just_covered(edit rng, rng.between(5, 8), rng.between(4, 8), 20)
+  expect prepare(entered).cases.all(line => line.slot.days == 0)
+  expect prepare(all_carried(entered)).cases.all(line => line.slot.days == 0)
 }
