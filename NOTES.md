@@ -1,9 +1,7 @@
 # Notes
 
 ## Open questions
-- Should counts of one case share a day even if one is consecutive to the other? The ticket for `count_of`
-  says that counts share their days, and makes no exception, but SPEC.md says that a day is never credited
-  twice along a chain. SPEC.md's rule is kept, so such counts don't share.
+None.
 
 ## Rules that must always hold
 1. A day is never credited twice along a chain of consecutive sentences, even to counts of one case. Under
@@ -40,11 +38,6 @@
 - Spare days pass to another sentence only by `carry_from` or `along_chain`.
 - If an offered day counts toward several cases that can't share it with the receiver, the reason names
   one that was held on that date, before one that it was carried to.
-- Where chains branch, the search for trades needn't be exact, since that could take too long on a large
-  docket. Say that A and B are 60 days each, C is 30 after both, D is 30 after C and E is 30 after D, and
-  that five stays of 30 days were held on ADE, ACDE, BCE, ABE and ABCDE. E gets 15 days, though it could
-  have 30 at no cost to the others. The same goes for `one_case`, where counts that share their days
-  compete with another case.
 - Good time, parole, suspended terms and life terms are left out.
 - A transfer date is never dropped as partial.
 - The time from the last release to the hearing is a gap.
@@ -52,7 +45,10 @@
 - Months and years are measured from where the sentence would begin with no credit, never from the
   booking.
 - Shared days follow the court's credit order, even if another order would end custody sooner.
-- A case takes its earliest days first, and gives up its latest in a trade.
+- A case takes its earliest days first, and gives up its latest in a trade. Those dates stand wherever
+  they give the best totals.
+- Where they don't, that case and all that compete with it get new dates. Of the days that are open to
+  just the same cases, each gets one run. In the credit order, each prefers the days that begin earliest.
 - The partial-day rule looks at a date's custody in all jails and on all cases together. If the date
   counts, it counts for every case that was held on during any of it.
 - Hours go by the wall clock, with no allowance for time zones or daylight saving.

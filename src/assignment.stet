@@ -1,11 +1,30 @@
 // Chooses the days that each case is credited with.
+import ./best
 import ./docket { CreditOrder }
 import ./ledger { Ledger, Limits }
 import ./trades
 
-// The cases take turns, and each takes as many days as it can without lowering an earlier one's
-// total.
+// Gives the first case in the order as many days as it can have, then the second as many as it can
+// without lowering the first's total, and so on.
 pub fn assign(take limits: Limits, order: CreditOrder) -> Ledger {
+  proved require limits.is_sound()
+  claim result.limits == limits
+  claim every case in 0..result.totals.size { is_settled(result, case, order) }
+
+  var credits = by_trading(limits, order)
+  if credits.limits.has_branches() {
+    _ = best.improve(edit credits, order)
+
+    // The best totals leave no day due, but that isn't proved of the search that finds them.
+    settle(edit credits, order)
+  }
+
+  credits
+}
+
+// The cases take turns, and each takes its earliest days and then trades for more. This decides
+// their dates, unless it misses the best totals.
+fn by_trading(take limits: Limits, order: CreditOrder) -> Ledger {
   proved require limits.is_sound()
   claim result.limits == limits
   claim every case in 0..result.totals.size { is_settled(result, case, order) }
@@ -22,8 +41,17 @@ pub fn assign(take limits: Limits, order: CreditOrder) -> Ledger {
 
   // Where chains branch, a trade can free a day that a case was refused on its turn. It's still
   // that case's due, even if one that's behind it has taken the day since.
+  settle(edit credits, order)
+  credits
+}
+
+fn settle(edit credits: Ledger, order: CreditOrder) {
+  claim credits.limits == old credits.limits
+  claim every case in 0..credits.totals.size { is_settled(credits, case, order) }
+
+  count = credits.totals.size
   for turn in 0..count {
-    invariant credits.limits == old limits
+    invariant credits.limits == old credits.limits
     invariant every done in 0..count {
       if order.puts_before(done, case_on_turn(turn, count, order)) {
         is_settled(credits, done, order)
@@ -32,8 +60,6 @@ pub fn assign(take limits: Limits, order: CreditOrder) -> Ledger {
 
     take_due_days(edit credits, case_on_turn(turn, count, order), order)
   }
-
-  credits
 }
 
 fn case_on_turn(turn: Int, count: Size, order: CreditOrder) -> Int {

@@ -1,8 +1,9 @@
 import random
 import ./chains
+import ./sample_limits { best_totals, drawn_contest, in_order, stretched }
 import ./samples
 
-const letters = "ABCDE"
+const letters = "ABCDEF"
 
 // Each day, and each group of rivals, is written as the letters of its cases.
 fn limits_of(terms: [Size], rivals: [Str], days: [Str]) -> Limits {
@@ -74,31 +75,6 @@ test "a day that a trade frees goes to the case that's ahead in the court's orde
 
 type SmallTerm = Size where it <= 4
 
-// Tries every way to share out the days, and returns the totals that most favor the cases that come
-// first. They're listed in the court's order.
-fn best_totals(limits: Limits, order: CreditOrder) -> List<Size> {
-  cases = List.filled_by(limits.terms.size, case => case)
-  var reachable = Set.of([List.filled(cases.size, Size(0))])
-  for is_eligible in limits.is_eligible {
-    before = reachable.keys()
-    for mask in 0..1 << cases.size {
-      takers = cases.filter(case => ((mask >> case) & 1) == 1)
-      if takers.any(a => not is_eligible[a] or takers.any(b => limits.is_rival[a][b])) { continue }
-      for totals in before {
-        after = cases.map(case => Size(totals[case] + ((mask >> case) & 1)))
-        if cases.all(case => after[case] <= limits.terms[case]) { reachable.add(after) }
-      }
-    }
-  }
-
-  reachable.keys().map(totals => in_order(totals, order)).sorted().last()
-    else panic("crediting nothing is always possible")
-}
-
-fn in_order<T: Copy>(by_case: [T], order: CreditOrder) -> List<T> {
-  if order is :first_to_last { copy by_case } else { by_case.reversed() }
-}
-
 fn totals_of(limits: Limits, order: CreditOrder) -> List<Size> {
   in_order(assign(limits, order).totals, order)
 }
@@ -117,7 +93,7 @@ test "along a single chain, no other assignment does better" (
 // above it, so the chains nearly always branch.
 fn drawn_limits(edit rng: random.Rng) -> Limits {
   var cases = List<docket.Case>()
-  for letter in letters.bytes {
+  for letter in letters.bytes[..5] {
     followed = cases.filter(_ => rng.below(3) == 0)
     cases.push(samples.sentenced("{Char(letter)}", 1, followed.map(case => case.number[..])))
   }
@@ -197,7 +173,6 @@ test "with three sentences that branch, and any three days, no other assignment 
   }
 }
 
-// The seed is fixed because the search isn't exact, and a rare input of this size may defeat it.
 test "where five sentences branch, no other assignment does better on 500 drawn inputs" {
   order = each(CreditOrder.all)
   var rng = random.new(1), tried = 0
@@ -209,7 +184,6 @@ test "where five sentences branch, no other assignment does better on 500 drawn 
   }
 }
 
-// Counts that share their days are like chains that branch, so this seed is fixed too.
 test "with five counts of up to three cases, no other assignment does better on 500 drawn inputs" {
   order = each(CreditOrder.all)
   var rng = random.new(1)
@@ -218,15 +192,6 @@ test "with five counts of up to three cases, no other assignment does better on 
       List.filled_by(5, at => samples.count_of("case {rng.below(3)}", samples.sentenced("{at}", 1)))
     limits = Limits { ..drawn_limits(edit rng), is_rival: chains.rival_table(cases, :one_case) }
     expect totals_of(limits, order) == best_totals(limits, order)
-  }
-}
-
-// Every term and every day is repeated.
-fn stretched(limits: Limits, times: Size) -> Limits {
-  Limits {
-    ..limits,
-    terms: limits.terms.map(days => Size(days * times)),
-    is_eligible: limits.is_eligible.flat_map(row => List.filled(times, row)),
   }
 }
 
@@ -239,4 +204,33 @@ test "longer stays and terms never do worse than the best for short ones, repeat
   times = rng.between(2, 30)
   expect totals_of(stretched(limits, times), order)
     >= best_totals(limits, order).map(total => Size(total * times))
+}
+
+test "with up to eight entries, no other assignment does better" (seed: u64, order: CreditOrder) {
+  var rng = random.new(seed)
+  limits = drawn_contest(edit rng, 3, rng.between(1, 6))
+  expect totals_of(limits, order) == best_totals(limits, order)
+}
+
+test "where trading finds the best totals, each case keeps the dates that it gave" (
+  seed: u64,
+  order: CreditOrder,
+) {
+  var rng = random.new(seed)
+  limits = stretched(drawn_contest(edit rng, 3, 8), rng.between(1, 6))
+  traded = by_trading(limits, order)
+  credits = assign(limits, order)
+  expect in_order(credits.totals, order) >= in_order(traded.totals, order)
+  if credits.totals == traded.totals { expect credits.holders == traded.holders }
+}
+
+test "where trading misses, the days are in long runs, and a case beside the rest keeps its own" {
+  rivals = ["ACDE", "BCDE"]
+  limits =
+    stretched(limits_of([2, 2, 1, 1, 1, 3], rivals, ["ADEF", "ACDE", "BCEF", "ABEF", "ABCDEF"]), 30)
+  expect by_trading(limits, :first_to_last).totals == [60, 60, 30, 30, 15, 90]
+
+  runs = assign(limits, :first_to_last).holders.chunks_by(cases => cases[..])
+  expect runs.map(run => (run.size, run[0].sorted()))
+    == [(30, [3, 5]), (30, [2]), (30, [4, 5]), (30, [0, 1, 5]), (30, [0, 1])]
 }

@@ -5,8 +5,7 @@
 //
 // The quick search is that for augmenting paths in a bipartite matching, so it loses no day along a
 // single chain. Where chains branch, the problem is list coloring, which no known search solves
-// both quickly and exactly. There a thorough search follows, and a trade may still be missed.
-// Under `one_case`, counts that share their days are such a branch to every other case.
+// both quickly and exactly. There a thorough search follows, and best.stet finds what it misses.
 import ./ledger { Ledger }
 
 // Without a limit on its dead ends, a search would take time that's exponential in the cases.

@@ -1,0 +1,189 @@
+// Finds the best totals where chains branch, since trading a day at a time can miss them there.
+// Under `one_case`, counts that share their days are such a branch to every other case.
+//
+// Days that the same cases are eligible for are of one kind, and only how many of each kind a case
+// gets can matter. So each case gets one run of each kind's days, and rivals' runs come one after
+// another. Choosing their lengths is an integer program, whose size doesn't grow with the stays'.
+import graph { Graph }
+import ./docket { CreditOrder }
+import ./integer_program { Constraint, GaveUp }
+import ./ledger { Ledger, Limits }
+
+// Up to this many sentences, the search goes on until it's done.
+const always_searched = 8
+
+// With more, it stops after about a second. Time itself would give answers that vary by machine.
+const max_work = 500_000_000
+
+// Leaves the ledger with the best totals, or returns false if it couldn't make sure of them. Cases
+// that have them already keep their days. `trades` must have been tried for every case.
+pub fn improve(edit credits: Ledger, order: CreditOrder) -> Bool {
+  claim credits.limits == old credits.limits
+
+  var is_sure = true
+  for cases in contests(credits.limits, order) {
+    invariant credits.limits == old credits.limits
+
+    // Along a single chain, the trades miss nothing.
+    if cases.all(a => cases.all(b => a == b or credits.limits.is_rival[a][b])) { continue }
+    better = better_days(credits, cases) catch GaveUp(_) {
+      is_sure = false
+      continue
+    }
+
+    if better is some(days) { reassign(edit credits, cases, days) }
+  }
+
+  is_sure
+}
+
+// The cases that could get a day, in groups with no rivals outside them. Each is in credit order.
+fn contests(limits: Limits, order: CreditOrder) -> List<List<Size>> {
+  var cases = List
+    .filled_by(limits.terms.size, case => Size(case))
+    .filter(case => most_days(limits, case) > 0)
+  if order is :last_to_first { cases.reverse() }
+  connected(cases, (a, b) => limits.is_rival[a][b])
+}
+
+// What a case would get if it had no rivals.
+fn most_days(limits: Limits, case: Size) -> Size {
+  min(limits.terms[case], limits.is_eligible.count(row => row[case]))
+}
+
+// Groups the items that are linked, directly or not, and otherwise keeps their order.
+fn connected(items: [Size], is_linked: fn(Size, Size) -> Bool) -> List<List<Size>> {
+  links = List.filled_by(items.size, a => {
+    List.filled_by(a, b => b).filter(b => is_linked(items[a], items[b]))
+  })
+
+  Graph.of_lists(links).connected_components().to_lists().map(group => group.map(at => items[at]))
+}
+
+// A case's share of one kind of day. `turn` is its position in its contest.
+type Run { turn: Size, kind: Size }
+
+// The days of each of these cases under the best totals, or none if they have those totals now.
+fn better_days(credits: Ledger, cases: [Size]) -> List<List<Size>>? fails GaveUp {
+  limits = credits.limits
+  totals = cases.map(case => credits.totals[case])
+  most = cases.map(case => most_days(limits, case))
+  if totals == most { return none }
+
+  kinds = List
+    .filled_by(limits.is_eligible.size, day => Size(day))
+    .group_by(day => cases.map(case => limits.is_eligible[day][case]))
+    .values()
+  var runs = List<Run>()
+  for turn, case in cases {
+    for kind, days in kinds {
+      if limits.is_eligible[days[0]][case] { runs.push(Run { turn, kind }) }
+    }
+  }
+
+  // Each run takes a step, and each step reads every run, so a huge program needn't even be built.
+  allowed = if cases.size <= always_searched { Int.max_value() } else { max_work }
+  if runs.size > allowed / runs.size { fail GaveUp {} }
+
+  // The totals come first. Of the ways to reach them, that prefers a case's earliest kinds.
+  unknowns = Unknowns { case_count: cases.size, run_count: runs.size }
+  sizes = runs.map(run => Size(kinds[run.kind].size))
+  constraints = totals_add_up(unknowns, runs) + rivals_take_turns(unknowns, runs, limits, cases)
+  solution = try integer_program.greatest(most + sizes + sizes, constraints, totals, allowed)
+
+  var days = List.filled(cases.size, List<Size>())
+  for at, run in runs {
+    onward = kinds[run.kind].last_items(solution[unknowns.days_onward(at)])
+    days[run.turn].extend(onward[..solution[unknowns.length(at)]])
+  }
+
+  days
+}
+
+// Where each number is in the integer program. The cases' totals are first, in the order of turns.
+type Unknowns { case_count: Size, run_count: Size }
+
+fn Unknowns.length(self, run: Size) -> Size { @case_count + run }
+
+// How many of its kind's days there are from the run's first on. The more, the earlier it begins.
+fn Unknowns.days_onward(self, run: Size) -> Size { @case_count + @run_count + run }
+
+fn totals_add_up(unknowns: Unknowns, runs: [Run]) -> List<Constraint> {
+  var lengths = List.filled(unknowns.case_count, List<Size>())
+  for at, run in runs { lengths[run.turn].push(unknowns.length(at)) }
+
+  var constraints = List<Constraint>()
+  for turn, parts in lengths {
+    constraints.push(Constraint { added: [turn], subtracted: parts })
+    constraints.push(Constraint { added: parts, subtracted: [turn] })
+  }
+
+  constraints
+}
+
+// Within a kind, each run ends before its rivals' runs begin, or else by the kind's last day.
+fn rivals_take_turns(
+  unknowns: Unknowns,
+  runs: [Run],
+  limits: Limits,
+  cases: [Size],
+) -> List<Constraint> {
+  var constraints = List<Constraint>()
+  for _, of_kind in List.filled_by(runs.size, at => Size(at)).group_by(at => runs[at].kind) {
+    queue =
+      in_sequence(of_kind, (a, b) => limits.is_rival[cases[runs[a].turn]][cases[runs[b].turn]])
+    for place, run in queue {
+      // A rival that has to wait for another one of these needs no constraint of its own.
+      var next = List<Size>()
+      for later in queue[place + 1..] {
+        is_rival = limits.is_rival[cases[runs[later].turn]]
+        if is_rival[cases[runs[run].turn]]
+            and not next.any(other => is_rival[cases[runs[other].turn]]) {
+          next.push(later)
+        }
+      }
+
+      length = unknowns.length(run)
+      onward = unknowns.days_onward(run)
+      if next.is_empty() {
+        constraints.push(Constraint { added: [length], subtracted: [onward] })
+      }
+
+      for later in next {
+        constraints.push(Constraint {
+          added: [length, unknowns.days_onward(later)],
+          subtracted: [onward],
+        })
+      }
+    }
+  }
+
+  constraints
+}
+
+// Fixing the order of the runs loses nothing, provided that a run only ever waits for its own
+// rivals: if A is a rival before B, and B before C, then A and C have to be rivals. That's so along
+// chains, in either credit order, and under `one_case` once the counts that share are side by side.
+fn in_sequence(runs: [Size], are_rivals: fn(Size, Size) -> Bool) -> List<Size> {
+  connected(runs, (a, b) => not are_rivals(a, b)).join([])
+}
+
+fn reassign(edit credits: Ledger, cases: [Size], days: [List<Size>]) {
+  claim credits.limits == old credits.limits
+
+  for day in 0..credits.holders.size {
+    for case in cases {
+      if credits.holders[day].has(case) { credits.withdraw(case, day) }
+    }
+  }
+
+  for turn, case in cases {
+    for day in days[turn] {
+      if not (credits.has_room(case) and credits.is_open(case, day)) {
+        panic("the integer program keeps the rules of credit")
+      }
+
+      credits.credit(case, day)
+    }
+  }
+}
