@@ -29,6 +29,7 @@ None.
     still has days left and no offense date after it.
 16. A count never loses a day to another count of its case, own or carried, unless one follows the other.
 17. On a docket with no `count_of`, every entry is a separate case.
+18. A worksheet without the line about trading has the best totals.
 
 ## Other rules
 - An entry in `cases` has at most one sentence, so each count has its own entry. Where a rule doesn't
@@ -38,6 +39,8 @@ None.
 - Spare days pass to another sentence only by `carry_from` or `along_chain`.
 - If an offered day counts toward several cases that can't share it with the receiver, the reason names
   one that was held on that date, before one that it was carried to.
+- The line about trading is about the court's own credit order. If the search can't make sure of the
+  opposite order's totals, the flag for that order goes by the ones that it found.
 - Good time, parole, suspended terms and life terms are left out.
 - A transfer date is never dropped as partial.
 - The time from the last release to the hearing is a gap.

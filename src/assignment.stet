@@ -4,22 +4,23 @@ import ./docket { CreditOrder }
 import ./ledger { Ledger, Limits }
 import ./trades
 
+// If `is_best` is false, the totals may still be the best, but the search couldn't make sure.
+pub data Assignment { credits: Ledger, is_best: Bool }
+
 // Gives the first case in the order as many days as it can have, then the second as many as it can
 // without lowering the first's total, and so on.
-pub fn assign(take limits: Limits, order: CreditOrder) -> Ledger {
+pub fn assign(take limits: Limits, order: CreditOrder) -> Assignment {
   proved require limits.is_sound()
-  claim result.limits == limits
-  claim every case in 0..result.totals.size { is_settled(result, case, order) }
+  claim result.credits.limits == limits
+  claim every case in 0..result.credits.totals.size { is_settled(result.credits, case, order) }
 
   var credits = by_trading(limits, order)
-  if credits.limits.has_branches() {
-    _ = best.improve(edit credits, order)
+  if not credits.limits.has_branches() { return Assignment { credits, is_best: true } }
+  is_best = best.improve(edit credits, order)
 
-    // The best totals leave no day due, but that isn't proved of the search that finds them.
-    settle(edit credits, order)
-  }
-
-  credits
+  // The best totals leave no day due, but that isn't proved of the search that finds them.
+  settle(edit credits, order)
+  Assignment { credits, is_best }
 }
 
 // The cases take turns, and each takes its earliest days and then trades for more. This decides

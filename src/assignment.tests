@@ -22,7 +22,7 @@ fn assigned(
   days: [Str],
   order: CreditOrder = :first_to_last,
 ) -> List<Text> {
-  credits = assign(limits_of(terms, rivals, days), order)
+  credits = assign(limits_of(terms, rivals, days), order).credits
   credits.holders.map(cases => cases.sorted().map(case => "{Char(letters[case])}").join(""))
 }
 
@@ -76,7 +76,9 @@ test "a day that a trade frees goes to the case that's ahead in the court's orde
 type SmallTerm = Size where it <= 4
 
 fn totals_of(limits: Limits, order: CreditOrder) -> List<Size> {
-  in_order(assign(limits, order).totals, order)
+  found = assign(limits, order)
+  expect found.is_best
+  in_order(found.credits.totals, order)
 }
 
 test "along a single chain, no other assignment does better" (
@@ -219,7 +221,7 @@ test "where trading finds the best totals, each case keeps the dates that it gav
   var rng = random.new(seed)
   limits = stretched(drawn_contest(edit rng, 3, 8), rng.between(1, 6))
   traded = by_trading(limits, order)
-  credits = assign(limits, order)
+  credits = assign(limits, order).credits
   expect in_order(credits.totals, order) >= in_order(traded.totals, order)
   if credits.totals == traded.totals { expect credits.holders == traded.holders }
 }
@@ -230,7 +232,7 @@ test "where trading misses, the days are in long runs, and a case beside the res
     stretched(limits_of([2, 2, 1, 1, 1, 3], rivals, ["ADEF", "ACDE", "BCEF", "ABEF", "ABCDEF"]), 30)
   expect by_trading(limits, :first_to_last).totals == [60, 60, 30, 30, 15, 90]
 
-  runs = assign(limits, :first_to_last).holders.chunks_by(cases => cases[..])
+  runs = assign(limits, :first_to_last).credits.holders.chunks_by(cases => cases[..])
   expect runs.map(run => (run.size, run[0].sorted()))
     == [(30, [3, 5]), (30, [2]), (30, [4, 5]), (30, [0, 1, 5]), (30, [0, 1])]
 }

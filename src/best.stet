@@ -12,12 +12,12 @@ import ./ledger { Ledger, Limits }
 // Up to this many sentences, the search goes on until it's done.
 const always_searched = 8
 
-// With more, it stops after about a second. Time itself would give answers that vary by machine.
-const max_work = 500_000_000
+// With more, it stops after a second or two. A limit on time would make answers vary by machine.
+const usual_max_work = 250_000_000
 
 // Leaves the ledger with the best totals, or returns false if it couldn't make sure of them. Cases
 // that have them already keep their days. `trades` must have been tried for every case.
-pub fn improve(edit credits: Ledger, order: CreditOrder) -> Bool {
+pub fn improve(edit credits: Ledger, order: CreditOrder, max_work: Int = usual_max_work) -> Bool {
   claim credits.limits == old credits.limits
 
   var is_sure = true
@@ -26,7 +26,7 @@ pub fn improve(edit credits: Ledger, order: CreditOrder) -> Bool {
 
     // Along a single chain, the trades miss nothing.
     if cases.all(a => cases.all(b => a == b or credits.limits.is_rival[a][b])) { continue }
-    better = better_days(credits, cases) catch GaveUp(_) {
+    better = better_days(credits, cases, max_work) catch GaveUp(_) {
       is_sure = false
       continue
     }
@@ -64,7 +64,7 @@ fn connected(items: [Size], is_linked: fn(Size, Size) -> Bool) -> List<List<Size
 type Run { turn: Size, kind: Size }
 
 // The days of each of these cases under the best totals, or none if they have those totals now.
-fn better_days(credits: Ledger, cases: [Size]) -> List<List<Size>>? fails GaveUp {
+fn better_days(credits: Ledger, cases: [Size], max_work: Int) -> List<List<Size>>? fails GaveUp {
   limits = credits.limits
   totals = cases.map(case => credits.totals[case])
   most = cases.map(case => most_days(limits, case))

@@ -6,6 +6,25 @@ test "the integer program finds the same totals as a full search" (seed: u64, or
   var rng = random.new(seed)
   var credits = Ledger.new(drawn_contest(edit rng, 3, rng.between(1, 6)))
   cases = in_order(List.filled_by(credits.totals.size, case => Size(case)), order)
-  if better_days(credits, cases) is some(days) { reassign(edit credits, cases, days) }
+  if better_days(credits, cases, usual_max_work) is some(days) {
+    reassign(edit credits, cases, days)
+  }
+
   expect in_order(credits.totals, order) == best_totals(credits.limits, order)
+}
+
+// One case is the rival of all the others, which can share the only day.
+fn star(count: Size) -> Ledger {
+  Ledger.new(Limits {
+    terms: List.filled(count, Size(1)),
+    is_eligible: [List.filled(count, true)],
+    is_rival: List.filled_by(count, a => List.filled_by(count, b => (a == 0) != (b == 0))),
+  })
+}
+
+test "the limit on work is only for more than eight sentences, and reaching it changes no day" {
+  var eight = star(8), nine = star(9)
+  expect improve(edit eight, :first_to_last, max_work: 0) and eight.holders == [[0]]
+  expect not improve(edit nine, :first_to_last, max_work: 0) and nine.holders == [[]]
+  expect improve(edit nine, :first_to_last) and nine.holders == [[0]]
 }

@@ -1,6 +1,6 @@
 // Carries spare days over to other sentences, once each case has taken its own days.
 import time { Date }
-import ./assignment
+import ./assignment { Assignment }
 import ./chains { follows }
 import ./custody { Day }
 import ./docket { Case, CreditOrder, SpareDays }
@@ -11,6 +11,7 @@ pub data Credits {
   own: Ledger,
   sources: List<List<Size>>,  // By case, those that it carries from, in the docket's order.
   carried: Ledger,            // Its terms are what the cases' own days have left to serve.
+  are_best: Bool,             // Both ledgers are known to have the best totals.
 }
 
 pub fn Credits.total(self, case: Size) -> Size { @own.totals[case] + @carried.totals[case] }
@@ -82,7 +83,7 @@ pub fn assign(
 ) -> Credits {
   proved require limits.is_sound() and limits.terms.size == cases.size
   proved require limits.is_eligible.size == calendar.size
-  claim result.own == assignment.assign(limits, order)
+  claim result.own == assignment.assign(limits, order).credits
   claim result.own.limits == limits and result.is_sound(cases, rule)
   claim every day, row in result.carried.limits.is_eligible {
     opens_offers(row, result.own, result.sources, cases, day, calendar[day].date)
@@ -95,12 +96,22 @@ pub fn assign(
 
   own = assignment.assign(limits, order)
   sources = sources_by_case(cases, rule)
-  offers = limits_after(own, sources, cases, calendar)
+  offers = limits_after(own.credits, sources, cases, calendar)
 
   // Most dockets carry nothing, and needn't wait for a second search.
   carries = sources.any(from => not from.is_empty())
-  carried = if carries { assignment.assign(offers, order) } else { Ledger.new(offers) }
-  Credits { own, sources, carried }
+  carried = if carries {
+    assignment.assign(offers, order)
+  } else {
+    Assignment { credits: Ledger.new(offers), is_best: true }
+  }
+
+  Credits {
+    own: own.credits,
+    sources,
+    carried: carried.credits,
+    are_best: own.is_best and carried.is_best,
+  }
 }
 
 fn sources_by_case(cases: [Case], rule: SpareDays) -> List<List<Size>> {

@@ -71,6 +71,10 @@ test "the judge is shown each flag, explanation and exclusion, and no others" (s
     flags.push("Spare days that an order could carry over: {stretch(run.from, run.to)}.")
   }
 
+  if sheet.may_miss_credit {
+    flags.push("Trading days between cases might give more credit.")
+  }
+
   if sheet.sooner_in_opposite_order is some(sooner) {
     flags.push("Crediting the cases in the opposite order would end custody sooner, on {sooner}.")
   }

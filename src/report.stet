@@ -48,6 +48,10 @@ fn flags(sheet: Worksheet) -> Text {
     lines.add("Spare days that an order could carry over: {dates(run.from, run.to)}.\n")
   }
 
+  if sheet.may_miss_credit {
+    lines.add("Trading days between cases might give more credit.\n")
+  }
+
   if sheet.sooner_in_opposite_order is some(date) {
     lines.add("Crediting the cases in the opposite order would end custody sooner, on {date}.\n")
   }

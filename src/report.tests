@@ -60,3 +60,9 @@ test "a case's own entry can be its first count, unless it's a count of another"
   expect printed(docket_of(cases, []))
     .contains("none\nCounts of B: B, A.\nCounts of A: 1.\nCounts of C: C.\n\n")
 }
+
+test "the judge is told when the totals may not be the best" {
+  entered = docket_of([sentenced("A", 30)], [])
+  expect text(entered, Worksheet { ..worksheet.prepare(entered), may_miss_credit: true })
+    .contains("FOR THE JUDGE\nTrading days between cases might give more credit.\n\n")
+}

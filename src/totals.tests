@@ -148,3 +148,18 @@ test "if the days can cover every term they do, whether they're own or carried" 
   expect prepare(entered).cases.all(line => line.slot.days == 0)
   expect prepare(all_carried(entered)).cases.all(line => line.slot.days == 0)
 }
+
+test "a docket that's one day short has no line about trading, even with twelve sentences" (
+  seed: u64,
+) {
+  var rng = random.new(seed)
+  var entered = just_covered(edit rng, rng.between(5, 12), rng.between(4, 8), 5)
+  last = if entered.rules.credit_order is :first_to_last { entered.cases.size - 1 } else { 0 }
+  if edit entered.cases[last].sentence is some(sentence) { sentence.term.days += 1 }
+
+  sheet = prepare(entered)
+  expect not sheet.may_miss_credit
+  expect every at, line in sheet.cases {
+    line.slot.days <= if at == last { 1 } else { 0 }
+  }
+}

@@ -16,8 +16,10 @@ pub data Worksheet {
   cases: List<CaseLine>,  // In the docket's order.
   days: List<DayLine>,    // Every date from the first booking to the hearing.
   unexplained_gaps: List<Gap>,
-  overlaps: List<Gap> = [],         // Custody during an explained gap. Older JSON lacks this field.
-  unused_days: List<Gap> = [],      // Spare days that an order could carry over. It lacks this too.
+  // The fields with defaults are those that older JSON lacks.
+  overlaps: List<Gap> = [],         // Custody during an explained gap.
+  unused_days: List<Gap> = [],      // Spare days that an order could carry over.
+  may_miss_credit: Bool = false,    // The search couldn't make sure that the totals are the best.
   sooner_in_opposite_order: Date?,  // The final date by the other credit order, if it's earlier.
 }
 
@@ -110,13 +112,17 @@ pub fn prepare(entered: Docket) -> Worksheet fails docket.Problem {
     }
   }
 
+  claim if succeeds and result.may_miss_credit {
+    any line in result.cases { line.credit < line.term_days }
+  }
+
   // A case's own days are just those that the search gives it before anything is carried.
   claim if succeeds {
     limits_of(entered, custody.calendar(entered)) returns alone
       and has_own_days(
         result.days,
         custody.calendar(entered),
-        assignment.assign(alone, entered.rules.credit_order),
+        assignment.assign(alone, entered.rules.credit_order).credits,
       )
   }
 
@@ -148,6 +154,7 @@ pub fn prepare(entered: Docket) -> Worksheet fails docket.Problem {
     unexplained_gaps: gaps.unexplained(entered),
     overlaps,
     unused_days: unused_days(entered, credits.own, days, cases),
+    may_miss_credit: not credits.are_best and cases.any(line => line.slot.days > 0),
     sooner_in_opposite_order: sooner_in_opposite_order(
       entered, calendar, credits.own.limits, cases,
     ),
