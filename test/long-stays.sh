@@ -1,0 +1,27 @@
+#!/bin/sh
+# A small docket has to get the best totals within seconds, however long its terms and stays.
+set -e
+
+# Each argument is the cases that a stay is held on. Each stay is twelve years, or 4,383 days.
+stays() {
+  year=1928 comma=""
+  for held_on in "$@"; do
+    printf '%s{"jail": "County", "from": "%d-01-01", "to": "%d-12-31", "held_on": ["%s"]}' \
+      "$comma" "$year" "$((year + 11))" "$(echo "$held_on" | sed 's/ /", "/g')"
+    year=$((year + 12)) comma=","
+  done
+}
+
+timeout 20 "$PROGRAM" - > out <<END
+{"defendant": "Pat Doe", "hearing": "2024-01-01", "cases": [
+  {"number": "A", "sentence": {"term": {"days": 8766}}},
+  {"number": "B", "sentence": {"term": {"days": 8766}}},
+  {"number": "C", "sentence": {"term": {"days": 4383}, "consecutive_to": ["A", "B"]}},
+  {"number": "D", "sentence": {"term": {"days": 4383}, "consecutive_to": ["C"]}},
+  {"number": "E", "sentence": {"term": {"days": 4383}, "consecutive_to": ["D"]}},
+  {"number": "F", "sentence": {"term": {"days": 4383}, "consecutive_to": ["E"]}},
+  {"number": "G", "sentence": {"term": {"days": 8766}, "consecutive_to": ["F"]}},
+  {"number": "H", "sentence": {"term": {"days": 8766}, "consecutive_to": ["F"]}}],
+ "custody": [$(stays "A D E G H" "A C D E F" "B C E G H" "A B E F" "A B C D E" "A B F G" "B C D E" "A B C D E F")]}
+END
+[ "$(grep -c 'time served' out)" -eq 8 ]
