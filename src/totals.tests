@@ -163,3 +163,9 @@ test "a docket that's one day short has no line about trading, even with twelve 
     line.slot.days <= if at == last { 1 } else { 0 }
   }
 }
+
+test "the days cover every term when the stays are many years long, too" {
+  var rng = random.new(each(0..4))
+  sheet = prepare(just_covered(edit rng, 8, 8, 4500))
+  expect sheet.cases.all(line => line.slot.days == 0)
+}
