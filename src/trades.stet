@@ -7,6 +7,7 @@
 // single chain. Where chains branch, the problem is list coloring, which no known search solves
 // both quickly and exactly. There a thorough search follows, and best.stet finds what it misses.
 import ./ledger { Ledger }
+import ./piles { Move, Piles }
 
 // Without a limit on its dead ends, a search would take time that's exponential in the cases.
 pub table Effort | moves: Int | dead_ends: Size {
@@ -27,13 +28,19 @@ pub fn trade_for(edit credits: Ledger, case: Size, effort: Effort) {
   proved require case < credits.totals.size
   claim loses_no_credit(old credits, credits)
 
-  while credits.has_room(case) {
-    var search = Search {
-      moves_left: List.filled(credits.totals.size, effort.moves),
-      dead_ends_left: effort.dead_ends,
+  before = copy credits.totals
+  for move in moves_for(credits, case, effort) {
+    invariant credits.limits == old credits.limits
+
+    if not (credits.has_room(move.case) and credits.wants(move.case, move.day)) {
+      panic("a move gives a case a day that it can use")
     }
 
-    if not win_a_day(edit credits, edit search, case) { return }
+    take_from_rivals(edit credits, move.case, move.day)
+  }
+
+  if any other, total in before { credits.totals[other] < total } {
+    panic("each rival wins back what a trade took from it")
   }
 }
 
@@ -42,27 +49,47 @@ spec fn loses_no_credit(before: Ledger, after: Ledger) -> Bool {
     and every case in 0..before.totals.size { after.totals[case] >= before.totals[case] }
 }
 
-// Credits the case with one more day, or returns false and leaves the ledger as it was.
-fn win_a_day(edit credits: Ledger, edit search: Search, case: Size) -> Bool {
-  proved require case < credits.totals.size and credits.has_room(case)
-  claim loses_no_credit(old credits, credits)
+// The moves that win the case one day after another, until it's covered or the search fails.
+fn moves_for(credits: Ledger, case: Size, effort: Effort) -> List<Move> {
+  if not credits.has_room(case) { return [] }
+  if every day in 0..credits.holders.size { not credits.wants(case, day) } { return [] }
 
-  if first_open_day(credits, case) is some(day) {
-    credits.credit(case, day)
+  var piles = Piles.of(credits.limits, credits.holders)
+  for _ in credits.totals[case]..credits.limits.terms[case] {
+    var search = Search {
+      moves_left: List.filled(credits.totals.size, effort.moves),
+      dead_ends_left: effort.dead_ends,
+    }
+
+    if not win_a_day(edit piles, edit search, case) { break }
+  }
+
+  piles.moves()
+}
+
+// Gives the case one more day, or returns false and leaves the piles as they were.
+fn win_a_day(edit piles: Piles, edit search: Search, case: Size) -> Bool {
+  if piles.first_open_day(case) is some(day) {
+    piles.make(Move { case, day })
     return true
   }
 
   search.moves_left[case] -= 1
-  var tried = List<Size>()
+  moves_before = piles.move_count()
 
   // Asking for the latest day first leaves the rivals their earliest days, in unbroken runs.
-  for day in reverse 0..credits.holders.size {
-    if not search.may_ask_for(credits, case, day) { continue }
-    if tried.find_last_where(other => are_alike(credits, day, other)) is not none { continue }
-    tried.push(day)
-    credits = after_trade(credits, edit search, case, day) else continue
-    search.moves_left[case] += 1
-    return true
+  for day in reverse piles.last_wanted_days(case) {
+    rivals = piles.rivals_on(case, day)
+    if rivals.any(rival => search.moves_left[rival] <= 0) { continue }
+
+    // The day changes hands first, since a rival may need to share one that has just changed hands.
+    piles.make(Move { case, day })
+    if rivals.all(rival => win_a_day(edit piles, edit search, rival)) {
+      search.moves_left[case] += 1
+      return true
+    }
+
+    piles.undo_to(moves_before)
   }
 
   if search.dead_ends_left > 0 {
@@ -71,53 +98,6 @@ fn win_a_day(edit credits: Ledger, edit search: Search, case: Size) -> Bool {
   }
 
   false
-}
-
-fn Search.may_ask_for(self, credits: Ledger, case: Size, day: Size) -> Bool {
-  is_rival = credits.limits.is_rival[case]
-  credits.wants(case, day)
-    and credits.holders[day].all(holder => not is_rival[holder] or @moves_left[holder] > 0)
-}
-
-// A trade that fails for one of two such days would fail for the other.
-fn are_alike(credits: Ledger, a: Size, b: Size) -> Bool {
-  credits.holders[a] == credits.holders[b]
-    and credits.limits.is_eligible[a] == credits.limits.is_eligible[b]
-}
-
-fn first_open_day(credits: Ledger, case: Size) -> Size? {
-  claim if result is some(day) {
-    day < credits.holders.size and not credits.is_closed(case, day)
-  }
-
-  for day in 0..credits.holders.size {
-    if credits.is_open(case, day) { return day }
-  }
-
-  none
-}
-
-// The ledger once the case has taken this day from its rivals, if each of them can win another.
-// The day changes hands first, since a rival may need to share one that has just changed hands.
-fn after_trade(credits: Ledger, edit search: Search, case: Size, day: Size) -> Ledger? {
-  proved require case < credits.totals.size and day < credits.holders.size
-  proved require credits.has_room(case) and credits.wants(case, day)
-  claim if result is some(traded) { loses_no_credit(credits, traded) }
-
-  var traded = copy credits
-  take_from_rivals(edit traded, case, day)
-  for rival, total in credits.totals {
-    invariant traded.limits == credits.limits
-
-    // Each rival so far has won back what the trade took from it.
-    invariant every done in 0..rival { traded.totals[done] >= credits.totals[done] }
-
-    while traded.totals[rival] < total {
-      if not win_a_day(edit traded, edit search, rival) { return none }
-    }
-  }
-
-  traded
 }
 
 pub fn take_from_rivals(edit credits: Ledger, case: Size, day: Size) {

@@ -1,0 +1,73 @@
+// Compares the trades with a slow model, which reads every date and copies the ledger at each move.
+// Dockets that get the best totals have to keep their dates, so the two must agree on every day.
+import random
+import ./sample_limits { drawn_contest, stretched }
+
+fn trade_by_model(edit credits: Ledger, case: Size, effort: Effort) {
+  while credits.has_room(case) {
+    var search = Search {
+      moves_left: List.filled(credits.totals.size, effort.moves),
+      dead_ends_left: effort.dead_ends,
+    }
+
+    if not win_by_model(edit credits, edit search, case) { return }
+  }
+}
+
+fn win_by_model(edit credits: Ledger, edit search: Search, case: Size) -> Bool {
+  for day in 0..credits.holders.size {
+    if credits.is_open(case, day) {
+      credits.credit(case, day)
+      return true
+    }
+  }
+
+  search.moves_left[case] -= 1
+  is_rival = copy credits.limits.is_rival[case]
+  var tried = List<(List<Size>, List<Bool>)>()
+  for day in reverse 0..credits.holders.size {
+    if not credits.wants(case, day)
+        or credits.holders[day].any(holder => is_rival[holder] and search.moves_left[holder] <= 0) {
+      continue
+    }
+
+    likeness = (copy credits.holders[day], copy credits.limits.is_eligible[day])
+    if tried.has(likeness) { continue }
+    tried.push(likeness)
+    credits = after_trade(credits, edit search, case, day) else continue
+    search.moves_left[case] += 1
+    return true
+  }
+
+  if search.dead_ends_left > 0 {
+    search.dead_ends_left -= 1
+    search.moves_left[case] += 1
+  }
+
+  false
+}
+
+fn after_trade(credits: Ledger, edit search: Search, case: Size, day: Size) -> Ledger? {
+  var traded = copy credits
+  take_from_rivals(edit traded, case, day)
+  for rival, total in credits.totals {
+    while traded.totals[rival] < total {
+      if not win_by_model(edit traded, edit search, rival) { return none }
+    }
+  }
+
+  traded
+}
+
+test "trading by piles gives each case the same days as trading date by date" (seed: u64) {
+  var rng = random.new(seed)
+  var credits = Ledger.new(stretched(drawn_contest(edit rng, 3, 6), rng.between(1, 3)))
+  var model = copy credits
+  for case in 0..credits.totals.size {
+    for effort in Effort.all {
+      trade_for(edit credits, case, effort)
+      trade_by_model(edit model, case, effort)
+      expect credits.holders == model.holders
+    }
+  }
+}
