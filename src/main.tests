@@ -190,3 +190,8 @@ test "no day is lost among counts, own or carried, or where chains branch" with 
 test "an ordinary docket of ten counts has no line about trading" with scenarios {
   with_tool(() => expect_golden("-", "ten-counts"))
 }
+
+test "a booking that's a year before the offense keeps its credit, and the judge is told"
+    with scenarios {
+  with_tool(() => expect_golden("-", "before-offense"))
+}
