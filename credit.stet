@@ -8,6 +8,9 @@ import ./src/report
 import ./src/schedule
 import ./src/stamp
 import ./src/worksheet
+import ./src/slips
+
+pub type HeldBeforeOffense = slips.HeldBeforeOffense
 
 // Works out each case's credit and end date, each date's outcomes, and the flags for the judge.
 pub fn prepare(entered: Docket) -> Worksheet fails Problem {

@@ -102,6 +102,31 @@ test "every date from the first booking up to the hearing is somewhere on the pa
   }
 }
 
+test "each date that a case was held on before its offense is on the page once, in order" (
+  seed: u64,
+) {
+  entered = drawn_docket(seed)
+  var early = List<(Text, Date)>()
+  for case in entered.cases {
+    offense = case.offense_date else continue
+    held = entered.custody
+      .filter(span => span.held_on.has(case.number))
+      .flat_map(span => span.from.date.through(span.to?.date else entered.hearing))
+    for day in Set.of(held).keys().sorted() {
+      if day < offense { early.push((case.number, day)) }
+    }
+  }
+
+  var shown = List<(Text, Date)>()
+  for line in section(entered, "FOR THE JUDGE").filter(line => line.contains("its offense")) {
+    words = line.words().list()
+    [from, to] = words.filter_map(word => Date.parse(word)) else panic("it has two dates")
+    shown.extend(from.through(to).map(day => ("{words[2]}", day)))
+  }
+
+  expect shown == early
+}
+
 test "each overlap in the docket is on the page once, and no other date is called one" (seed: u64) {
   entered = drawn_docket(seed)
   var overlaps = Set<Date>()

@@ -11,15 +11,17 @@ import ./docket { Docket }
 import ./gaps { Gap, is_flagged, is_overlap, needs_flag }
 import ./ledger { Ledger, Limits }
 import ./schedule { Slot }
+import ./slips { HeldBeforeOffense }
 
 pub data Worksheet {
   cases: List<CaseLine>,  // In the docket's order.
   days: List<DayLine>,    // Every date from the first booking to the hearing.
   unexplained_gaps: List<Gap>,
   // The fields with defaults are those that older JSON lacks.
-  overlaps: List<Gap> = [],         // Custody during an explained gap.
-  unused_days: List<Gap> = [],      // Spare days that an order could carry over.
-  may_miss_credit: Bool = false,    // The search couldn't make sure that the totals are the best.
+  overlaps: List<Gap> = [],       // Custody during an explained gap.
+  unused_days: List<Gap> = [],    // Spare days that an order could carry over.
+  may_miss_credit: Bool = false,  // The search couldn't make sure that the totals are the best.
+  held_before_offense: List<HeldBeforeOffense> = [],
   sooner_in_opposite_order: Date?,  // The final date by the other credit order, if it's earlier.
 }
 
@@ -114,6 +116,17 @@ pub fn prepare(entered: Docket) -> Worksheet fails docket.Problem {
 
   claim if succeeds and result.may_miss_credit {
     any line in result.cases { line.credit < line.term_days }
+  }
+
+  claim if succeeds {
+    slips.flags_custody_before_offenses(result.held_before_offense, entered)
+  }
+
+  // Nobody is credited with a day from before the offense unless the judge is told.
+  claim if succeeds {
+    every day in result.days {
+      flags_credit_before_offense(day, result.held_before_offense, entered)
+    }
   }
 
   // A case's own days are just those that the search gives it before anything is carried.
@@ -377,6 +390,20 @@ spec fn flags_credit_while_out(days: [DayLine], overlaps: [Gap], entered: Docket
   every day in days {
     every period in entered.explained_gaps {
       if has_credit(day) and period.from < day.date < period.to { is_flagged(overlaps, day.date) }
+    }
+  }
+}
+
+spec fn flags_credit_before_offense(
+  day: DayLine,
+  runs: [HeldBeforeOffense],
+  entered: Docket,
+) -> Bool {
+  every at, case in entered.cases {
+    if day.outcomes.get(at) is some(:credited | :carried_from(_))
+        and case.offense_date is some(offense)
+        and day.date < offense {
+      slips.is_flagged(runs, at, day.date)
     }
   }
 }
