@@ -30,6 +30,8 @@ None.
 16. A count never loses a day to another count of its case, own or carried, unless one follows the other.
 17. On a docket with no `count_of`, every entry is a separate case.
 18. A worksheet without the line about trading has the best totals.
+19. Every date that a case was held on before its offense is flagged exactly once, and no other date is
+    flagged so. The flag changes no credit or date.
 
 ## Other rules
 - An entry in `cases` has at most one sentence, so each count has its own entry. Where a rule doesn't

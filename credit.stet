@@ -6,11 +6,9 @@ import ./src/docket
 import ./src/gaps
 import ./src/report
 import ./src/schedule
+import ./src/slips
 import ./src/stamp
 import ./src/worksheet
-import ./src/slips
-
-pub type HeldBeforeOffense = slips.HeldBeforeOffense
 
 // Works out each case's credit and end date, each date's outcomes, and the flags for the judge.
 pub fn prepare(entered: Docket) -> Worksheet fails Problem {
@@ -50,4 +48,5 @@ pub type NotCarried = worksheet.NotCarried
 pub type NotCarriedReason = worksheet.NotCarriedReason
 pub type Bar = custody.Bar
 pub type Gap = gaps.Gap
+pub type HeldBeforeOffense = slips.HeldBeforeOffense
 pub type Problem = docket.Problem

@@ -139,6 +139,19 @@ test "an explained gap changes nothing but the flags for gaps and overlaps" (see
   expect sheet.sooner_in_opposite_order == without.sooner_in_opposite_order
 }
 
+test "with nothing to carry, an offense date changes nothing but flags" (seed: u64) {
+  var entered = drawn_docket(seed)
+  entered.rules.spare_days = :by_order
+  for edit case in entered.cases {
+    if edit case.sentence is some(sentence) { sentence.carry_from = [] }
+  }
+
+  sheet = prepare(entered)
+  for edit case in entered.cases { case.offense_date = none }
+  without = prepare(entered)
+  expect sheet.cases == without.cases and sheet.days == without.days
+}
+
 test "a case with no rival takes its earliest days" (seed: u64) {
   var entered = drawn_docket(seed)
   entered.rules.shared_credit = :each_concurrent

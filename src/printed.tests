@@ -75,6 +75,11 @@ test "the judge is shown each flag, explanation and exclusion, and no others" (s
     flags.push("Trading days between cases might give more credit.")
   }
 
+  for run in sheet.held_before_offense {
+    number = entered.cases[run.case].number
+    flags.push("Held on {number} before its offense: {stretch(run.from, run.to)}.")
+  }
+
   if sheet.sooner_in_opposite_order is some(sooner) {
     flags.push("Crediting the cases in the opposite order would end custody sooner, on {sooner}.")
   }

@@ -52,6 +52,11 @@ fn flags(sheet: Worksheet) -> Text {
     lines.add("Trading days between cases might give more credit.\n")
   }
 
+  for run in sheet.held_before_offense {
+    number = printf.replace_control_chars(sheet.cases[run.case].number)
+    lines.add("Held on {number} before its offense: {dates(run.from, run.to)}.\n")
+  }
+
   if sheet.sooner_in_opposite_order is some(date) {
     lines.add("Crediting the cases in the opposite order would end custody sooner, on {date}.\n")
   }

@@ -33,6 +33,7 @@ test "a name or a reason can't add lines to the worksheet" {
   var entered = docket_of([sentenced(forged, 9)], [stay("2026-05-30", "", [forged])])
   entered.defendant = forged
   entered.cases[0].count_of = forged
+  entered.cases[0].offense_date = entered.hearing
   entered.excluded.push(period("2026-05-30", "2026-05-30", forged))
   entered.explained_gaps.push(period("2026-05-01", "2026-05-02", forged))
   expect printed(entered).count("\nFinal date") == 1

@@ -2,6 +2,7 @@
 import time { Date }
 import ./custody { was_held }
 import ./docket { Docket }
+import ./gaps { Gap }
 
 // A run of dates that a case was held on before its offense. Both ends are included.
 pub data HeldBeforeOffense { case: Size, from: Date, to: Date }
@@ -33,4 +34,59 @@ spec fn are_in_order(runs: [HeldBeforeOffense]) -> Bool {
       or (runs[at - 1].case == runs[at].case
         and time.days_between(runs[at - 1].to, runs[at].from) > 1)
   }
+}
+
+pub fn held_before_offense(entered: Docket) -> List<HeldBeforeOffense> {
+  proved require entered.is_consistent()
+  claim flags_custody_before_offenses(result, entered)
+
+  var runs = List<HeldBeforeOffense>()
+  for case in 0..entered.cases.size {
+    invariant are_in_order(runs) and every run in runs { run.case < case }
+    invariant every done in 0..case {
+      every date: Date {
+        is_flagged(runs, done, date) == is_held_too_early(entered, done, date)
+      }
+    }
+
+    runs = with_runs(runs, case, early_dates(entered, case))
+  }
+
+  runs
+}
+
+fn early_dates(entered: Docket, at: Size) -> List<Gap> {
+  proved require entered.is_consistent() and at < entered.cases.size
+  claim gaps.are_apart(result)
+  claim every date: Date {
+    gaps.is_flagged(result, date) == is_held_too_early(entered, at, date)
+  }
+
+  case = entered.cases[at]
+  if case.offense_date is none { return [] }
+  stays = entered.custody.filter(span => span.held_on.has(case.number))
+  gaps.join(custody.dates_to_hearing(entered).filter(date => {
+    case.is_before_offense(date) and stays.any(span => custody.includes(span, date))
+  }))
+}
+
+fn with_runs(
+  take runs: List<HeldBeforeOffense>,
+  case: Size,
+  dates: [Gap],
+) -> List<HeldBeforeOffense> {
+  proved require are_in_order(runs) and gaps.are_apart(dates)
+  proved require every run in runs { run.case < case }
+  claim are_in_order(result) and every run in result { run.case <= case }
+  claim every date: Date {
+    is_flagged(result, case, date) == gaps.is_flagged(dates, date)
+  }
+
+  claim every other in 0..case {
+    every date: Date {
+      is_flagged(result, other, date) == is_flagged(runs, other, date)
+    }
+  }
+
+  runs + dates.map(gap => HeldBeforeOffense { case, from: gap.from, to: gap.to })
 }

@@ -161,6 +161,8 @@ pub fn prepare(entered: Docket) -> Worksheet fails docket.Problem {
   proof dates_agree(cases, entered)
   overlaps = gaps.overlaps(entered)
   proof credit_while_out_is_flagged(days, overlaps, entered)
+  held_before_offense = slips.held_before_offense(entered)
+  proof credit_before_offense_is_flagged(days, held_before_offense, entered)
   Worksheet {
     cases,
     days,
@@ -168,6 +170,7 @@ pub fn prepare(entered: Docket) -> Worksheet fails docket.Problem {
     overlaps,
     unused_days: unused_days(entered, credits.own, days, cases),
     may_miss_credit: not credits.are_best and cases.any(line => line.slot.days > 0),
+    held_before_offense,
     sooner_in_opposite_order: sooner_in_opposite_order(
       entered, calendar, credits.own.limits, cases,
     ),

@@ -75,3 +75,16 @@ proof fn credit_is_for_custody(day: DayLine, entered: Docket) {
     any span in entered.custody { custody.touches(span, day.date) }
   }
 }
+
+proof fn credit_before_offense_is_flagged(
+  days: [DayLine],
+  runs: [HeldBeforeOffense],
+  entered: Docket,
+) {
+  require every day in days {
+    accounts_for(day, entered) and accounts_for_offers(day, entered)
+  }
+
+  require slips.flags_custody_before_offenses(runs, entered)
+  claim every day in days { flags_credit_before_offense(day, runs, entered) }
+}
