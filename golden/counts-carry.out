@@ -5,7 +5,7 @@ In custody: 32 days (31 credited, 1 not credited)
 Final date: 2026-07-10
 
 FOR THE JUDGE
-None.
+Count 7b is on no stay, though another count of CR-7 is.
 
 SENTENCES
 Case  Sentence  Days  Credit  Left  Begins      Ends

@@ -195,3 +195,7 @@ test "a booking that's a year before the offense keeps its credit, and the judge
     with scenarios {
   with_tool(() => expect_golden("-", "before-offense"))
 }
+
+test "a count that no stay names gets nothing, and the judge is told" with scenarios {
+  with_tool(() => expect_golden("-", "forgotten-count"))
+}
