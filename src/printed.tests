@@ -198,6 +198,21 @@ test "the sentences are followed by the counts of each case that a count_of name
   expect section(entered, "SENTENCES")[1 + entered.cases.size..] == expected
 }
 
+test "each sentenced count that's left off its case's stays is on the page, in order" (seed: u64) {
+  entered = drawn_docket(seed)
+  named = entered.custody.flat_map(span => span.held_on)
+  var expected = List<Text>()
+  for case in entered.cases {
+    name = case.count_of else case.number
+    if case.sentence is none or named.has(case.number) { continue }
+    if entered.cases.any(other => is_count_of(other, name) and named.has(other.number)) {
+      expected.push("Count {case.number} is on no stay, though another count of {name} is.")
+    }
+  }
+
+  expect section(entered, "FOR THE JUDGE").filter(line => line.contains("no stay")) == expected
+}
+
 fn is_count_of(case: docket.Case, name: Str) -> Bool {
   if case.count_of is some(given) { given == name } else { case.number == name }
 }

@@ -1,7 +1,8 @@
 // Finds entries that are likely to be the clerk's slips. They're flagged, and change no credit.
 import time { Date }
+import ./chains
 import ./custody { was_held }
-import ./docket { Docket }
+import ./docket { Case, Docket }
 import ./gaps { Gap }
 
 // A run of dates that a case was held on before its offense. Both ends are included.
@@ -89,4 +90,20 @@ fn with_runs(
   }
 
   runs + dates.map(gap => HeldBeforeOffense { case, from: gap.from, to: gap.to })
+}
+
+// Just those counts are listed, once each and in the docket's order.
+pub spec fn lists_forgotten_counts(listed: [Size], entered: Docket) -> Bool {
+  (every at in listed { at < entered.cases.size })
+    and (every at, count in entered.cases { listed.has(at) == is_forgotten(entered, count) })
+    and every place in 1..listed.size { listed[place - 1] < listed[place] }
+}
+
+spec fn is_forgotten(entered: Docket, count: Case) -> Bool {
+  count.sentence is not none
+    and (every span in entered.custody { not span.held_on.has(count.number) })
+    and any other in entered.cases {
+      chains.are_counts_of_one_case(count, other)
+        and any span in entered.custody { span.held_on.has(other.number) }
+    }
 }

@@ -22,6 +22,8 @@ pub data Worksheet {
   unused_days: List<Gap> = [],    // Spare days that an order could carry over.
   may_miss_credit: Bool = false,  // The search couldn't make sure that the totals are the best.
   held_before_offense: List<HeldBeforeOffense> = [],
+  // Sentenced counts, where a stay names another of the case's.
+  counts_on_no_stay: List<Size> = [],
   sooner_in_opposite_order: Date?,  // The final date by the other credit order, if it's earlier.
 }
 
@@ -127,6 +129,10 @@ pub fn prepare(entered: Docket) -> Worksheet fails docket.Problem {
     every day in result.days {
       flags_credit_before_offense(day, result.held_before_offense, entered)
     }
+  }
+
+  claim if succeeds {
+    slips.lists_forgotten_counts(result.counts_on_no_stay, entered)
   }
 
   // A case's own days are just those that the search gives it before anything is carried.
