@@ -32,6 +32,8 @@ None.
 18. A worksheet without the line about trading has the best totals.
 19. Every date that a case was held on before its offense is flagged exactly once, and no other date is
     flagged so. The flag changes no credit or date.
+20. A sentenced count is flagged exactly if no stay names it, and some stay names another count of its
+    case. That flag changes no credit or date either.
 
 ## Other rules
 - An entry in `cases` has at most one sentence, so each count has its own entry. Where a rule doesn't

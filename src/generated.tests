@@ -177,7 +177,7 @@ test "a case with no rival takes its earliest days" (seed: u64) {
   }
 }
 
-test "count_of changes nothing under each_concurrent, or if no two entries share a name" (
+test "count_of changes only its own flag under each_concurrent, or if no two entries share a name" (
   seed: u64,
 ) {
   var entered = drawn_docket(seed), plain = drawn_docket(seed)
@@ -186,7 +186,7 @@ test "count_of changes nothing under each_concurrent, or if no two entries share
     for at, edit case in entered.cases { case.count_of = "case {at}" }
   }
 
-  expect prepare(entered) == prepare(plain)
+  expect worksheet.Worksheet { ..prepare(entered), counts_on_no_stay: [] } == prepare(plain)
 }
 
 test "a second count that's just like the first gets as much credit, and costs no case any" (

@@ -199,3 +199,7 @@ test "a booking that's a year before the offense keeps its credit, and the judge
 test "a count that no stay names gets nothing, and the judge is told" with scenarios {
   with_tool(() => expect_golden("-", "forgotten-count"))
 }
+
+test "the JSON gives the cases that have slips by their positions" with scenarios {
+  with_tool(() => expect_golden("--json -", "slips"))
+}

@@ -80,6 +80,12 @@ test "the judge is shown each flag, explanation and exclusion, and no others" (s
     flags.push("Held on {number} before its offense: {stretch(run.from, run.to)}.")
   }
 
+  for at in sheet.counts_on_no_stay {
+    count = entered.cases[at]
+    name = count.count_of else count.number
+    flags.push("Count {count.number} is on no stay, though another count of {name} is.")
+  }
+
   if sheet.sooner_in_opposite_order is some(sooner) {
     flags.push("Crediting the cases in the opposite order would end custody sooner, on {sooner}.")
   }

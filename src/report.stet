@@ -9,7 +9,7 @@ import ./worksheet { CaseLine, Outcome, Worksheet }
 pub fn text(entered: Docket, sheet: Worksheet) -> Text {
   [
     section("CREDIT FOR DAYS SERVED", heading(entered, sheet)),
-    section("FOR THE JUDGE", flags(sheet)),
+    section("FOR THE JUDGE", flags(entered, sheet)),
     section("SENTENCES", sentences(entered, sheet) + counts_text(entered.cases)),
     section("DAYS IN CUSTODY", days_in_custody(entered, sheet)),
     section("EXPLAINED GAPS", periods_text(entered.explained_gaps)),
@@ -34,7 +34,7 @@ fn heading(entered: Docket, sheet: Worksheet) -> Text {
   lines
 }
 
-fn flags(sheet: Worksheet) -> Text {
+fn flags(entered: Docket, sheet: Worksheet) -> Text {
   var lines = ""
   for gap in sheet.unexplained_gaps {
     lines.add("Unexplained gap in custody: {dates(gap.from, gap.to)}.\n")
@@ -55,6 +55,12 @@ fn flags(sheet: Worksheet) -> Text {
   for run in sheet.held_before_offense {
     number = printf.replace_control_chars(sheet.cases[run.case].number)
     lines.add("Held on {number} before its offense: {dates(run.from, run.to)}.\n")
+  }
+
+  for at in sheet.counts_on_no_stay {
+    count = entered.cases[at]
+    line = "Count {count.number} is on no stay, though another count of {count.case_name()} is."
+    lines.add(printf.replace_control_chars(line) + "\n")
   }
 
   if sheet.sooner_in_opposite_order is some(date) {

@@ -1,4 +1,6 @@
+import ./gaps
 import ./samples { docket_of, period, sentenced, stay }
+import ./slips
 
 fn printed(entered: Docket) -> Text { text(entered, worksheet.prepare(entered)) }
 
@@ -34,6 +36,7 @@ test "a name or a reason can't add lines to the worksheet" {
   entered.defendant = forged
   entered.cases[0].count_of = forged
   entered.cases[0].offense_date = entered.hearing
+  entered.cases.push(samples.count_of(forged, sentenced("{forged} too", 9)))
   entered.excluded.push(period("2026-05-30", "2026-05-30", forged))
   entered.explained_gaps.push(period("2026-05-01", "2026-05-02", forged))
   expect printed(entered).count("\nFinal date") == 1
@@ -62,8 +65,23 @@ test "a case's own entry can be its first count, unless it's a count of another"
     .contains("none\nCounts of B: B, A.\nCounts of A: 1.\nCounts of C: C.\n\n")
 }
 
-test "the judge is told when the totals may not be the best" {
-  entered = docket_of([sentenced("A", 30)], [])
-  expect text(entered, Worksheet { ..worksheet.prepare(entered), may_miss_credit: true })
-    .contains("FOR THE JUDGE\nTrading days between cases might give more credit.\n\n")
+test "the line about trading and the slips come after spare days, and before the opposite order" {
+  day = samples.date("2026-05-01")
+  entered = docket_of([sentenced("A", 30), samples.count_of("A", sentenced("B", 30))], [])
+  sheet = Worksheet {
+    ..worksheet.prepare(entered),
+    unused_days: [gaps.Gap { from: day, to: day }],
+    may_miss_credit: true,
+    held_before_offense: [slips.HeldBeforeOffense { case: 0, from: day, to: day }],
+    counts_on_no_stay: [1],
+    sooner_in_opposite_order: entered.hearing,
+  }
+
+  expect flags(entered, sheet).lines() == [
+    "Spare days that an order could carry over: 2026-05-01 to 2026-05-01 (1 day).",
+    "Trading days between cases might give more credit.",
+    "Held on A before its offense: 2026-05-01 to 2026-05-01 (1 day).",
+    "Count B is on no stay, though another count of A is.",
+    "Crediting the cases in the opposite order would end custody sooner, on 2026-06-01.",
+  ]
 }

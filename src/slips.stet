@@ -107,3 +107,28 @@ spec fn is_forgotten(entered: Docket, count: Case) -> Bool {
         and any span in entered.custody { span.held_on.has(other.number) }
     }
 }
+
+pub fn counts_on_no_stay(entered: Docket) -> List<Size> {
+  claim lists_forgotten_counts(result, entered)
+
+  held = entered.cases.filter(case => is_on_a_stay(case, entered))
+  var listed = List<Size>()
+  for at, count in entered.cases {
+    invariant every done in listed { done < at }
+    invariant every done in 0..at {
+      listed.has(done) == is_forgotten(entered, entered.cases[done])
+    }
+
+    if count.sentence is not none
+        and not is_on_a_stay(count, entered)
+        and held.any(other => other.case_name() == count.case_name()) {
+      listed.push(at)
+    }
+  }
+
+  listed
+}
+
+fn is_on_a_stay(case: Case, entered: Docket) -> Bool {
+  entered.custody.any(span => span.held_on.has(case.number))
+}

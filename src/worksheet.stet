@@ -177,6 +177,7 @@ pub fn prepare(entered: Docket) -> Worksheet fails docket.Problem {
     unused_days: unused_days(entered, credits.own, days, cases),
     may_miss_credit: not credits.are_best and cases.any(line => line.slot.days > 0),
     held_before_offense,
+    counts_on_no_stay: slips.counts_on_no_stay(entered),
     sooner_in_opposite_order: sooner_in_opposite_order(
       entered, calendar, credits.own.limits, cases,
     ),
