@@ -88,6 +88,26 @@ test "a booking more than 100 years before the hearing is refused" with scenario
   })
 }
 
+test "an excluded period that begins more than 100 years before the hearing is refused"
+    with scenarios {
+  mistyped = `{"from": "0026-05-01", "to": "2026-05-10", "reason": "older sentence"}`
+  just_over = `{"from": "1926-01-01", "to": "1926-01-31", "reason": "older sentence"},`
+    + `{"from": "1925-12-31", "to": "2026-05-10", "reason": "older sentence"}`
+  (excluded, at) = each((mistyped, 0), (just_over, 1))
+  input = `{"defendant": "Pat Doe", "hearing": "2026-06-01",`
+    + `"cases": [{"number": "A", "sentence": {"term": {"days": 180}}}],`
+    + `"custody": [{"jail": "County", "from": "2026-02-01", "held_on": ["A"]}],`
+    + `"excluded": [`
+    + excluded
+    + `]}`
+  with_tool(() => {
+    expect run_command("-", input: input) == CommandResult {
+      exit_code: 1,
+      stderr: "credit: excluded[{at}] begins more than 100 years before the hearing\n",
+    }
+  })
+}
+
 test "all of the hundredth year before the hearing's is accepted" with scenarios {
   with_tool(() => expect_golden("-", "oldest-booking"))
 }
