@@ -137,7 +137,8 @@ pub spec fn Docket.is_consistent(self) -> Bool {
 
   (every at, case in @cases { is_valid_case(case, @cases[..at]) })
     and (every case in @cases { @is_valid_carrying(case) })
-    and every span in @custody { @is_valid_span(span) }
+    and (every span in @custody { @is_valid_span(span) })
+    and every period in @excluded { @hearing.year - period.from.year <= 100 }
 }
 
 spec fn is_valid_case(case: Case, above: [Case]) -> Bool {

@@ -78,6 +78,11 @@ pub fn prepare(entered: Docket) -> Worksheet fails docket.Problem {
     every day in result.days { day.date.year >= entered.hearing.year - 100 }
   }
 
+  // Nor does an entry that reaches back so far cost anyone a day.
+  claim if succeeds {
+    every period in entered.excluded { period.from.year >= entered.hearing.year - 100 }
+  }
+
   claim if succeeds { credits_only_the_past(result.days, entered) }
   claim if succeeds { adds_up(result.cases, result.days) }
   claim if succeeds { is_scheduled(result.cases, entered) }
