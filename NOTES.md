@@ -20,8 +20,8 @@ None.
 10. Every overlap of a stay and an explained gap, as README.md defines it, is flagged exactly once, and
     no other date is flagged as one.
 11. An explained gap never changes a credit or an end date.
-12. Once it's read, a docket is refused for just the reasons in README.md. One is a booking whose year is
-    more than 100 before the hearing's.
+12. Once it's read, a docket is refused for just the reasons in README.md. One is a booking, or the start
+    of an excluded period, whose year is more than 100 before the hearing's.
 13. Carrying never changes a sentence's own days, and never makes one end later than with no carrying.
 14. A day is carried only if it was offered, and never from before the offense. Every other offer is
     listed with its true reason.

@@ -92,10 +92,11 @@ pub fn CreditOrder.puts_before(self, a: Int, b: Int) -> Bool {
   }
 }
 
-// An older booking is taken for a mistyped year. Only the years' numbers are compared.
+// An older booking or exclusion is taken for a mistyped year. Only the years' numbers are compared.
 const max_years_before_hearing = 100
 
-// Why no worksheet can be made. A span is given by its position in `custody`.
+// Why no worksheet can be made. A span is given by its position in `custody`, and a period by its
+// position in `excluded`.
 pub type Problem =
   | repeated_case(Text)
   | follows_no_earlier_sentence(number: Text, followed: Text)
@@ -106,6 +107,7 @@ pub type Problem =
   | after_hearing(span: Size)
   | booked_too_long_ago(span: Size)
   | needs_times(span: Size)
+  | excluded_too_long_ago(period: Size)
   | past_the_calendar(Text)
 
 pub Problem is Shown {
@@ -124,6 +126,8 @@ pub Problem is Shown {
       :booked_too_long_ago(span) =>
         "custody[{span}] begins more than {max_years_before_hearing} years before the hearing"
       :needs_times(span) => "custody[{span}] needs times of day, since the rules count hours"
+      :excluded_too_long_ago(period) =>
+        "excluded[{period}] begins more than {max_years_before_hearing} years before the hearing"
       :past_the_calendar(number) => "case {number} would run to the end of the year 9999 or later"
     }
   }
@@ -187,6 +191,13 @@ pub fn Docket.check(self) fails Problem {
   for at, case in @cases { check_case(case, @cases[..at]) }
   for case in @cases { @check_carrying(case) }
   for at, span in @custody { @check_span(span, at) }
+  for at, period in @excluded {
+    if @is_too_long_ago(period.from) { fail Problem.excluded_too_long_ago(at) }
+  }
+}
+
+fn Docket.is_too_long_ago(self, date: Date) -> Bool {
+  @hearing.year - date.year > max_years_before_hearing
 }
 
 // A sentence can only follow one above it, which also rules out circles.
@@ -222,9 +233,7 @@ fn Docket.check_span(self, span: Span, at: Size) {
   }
 
   @check_stamp(span.from, at)
-  if @hearing.year - span.from.date.year > max_years_before_hearing {
-    fail Problem.booked_too_long_ago(at)
-  }
+  if @is_too_long_ago(span.from.date) { fail Problem.booked_too_long_ago(at) }
 
   release = span.to else return
   @check_stamp(release, at)

@@ -59,12 +59,17 @@ test "a stay names a known case, runs forward and stops by the hearing" {
   check_stay("2026-06-01 10:00", "2026-06-01")
 }
 
-test "the limit of 100 years goes by the years' numbers, and is only for stays" {
+test "the limit of 100 years goes by the years' numbers, and isn't for explained gaps" {
   check_stay("1926-01-01", "")
   expect check_stay("1925-12-31", each("", "2026-05-01")) fails :booked_too_long_ago(0)
 
   always = period("0000-01-01", "9999-12-31", "mistyped")
-  Docket { ..docket_of([], []), explained_gaps: [always], excluded: [always] }.check()
+  oldest = period("1926-01-01", "9999-12-31", "older sentence")
+  Docket { ..docket_of([], []), explained_gaps: [always], excluded: [oldest] }.check()
+  expect Docket {
+    ..docket_of([], []),
+    excluded: [oldest, always],
+  }.check() fails :excluded_too_long_ago(1)
 }
 
 test "hours are never guessed" {
@@ -84,6 +89,7 @@ test "each refusal names the entry that's at fault" {
     (Problem.after_hearing(2), "custody[2] has a date after the hearing"),
     (Problem.booked_too_long_ago(2), "custody[2] begins more than 100 years before the hearing"),
     (Problem.needs_times(2), "custody[2] needs times of day"),
+    (Problem.excluded_too_long_ago(2), "excluded[2] begins more than 100 years before the hearing"),
     (Problem.past_the_calendar("A"), "case A would run to the end of the year 9999"),
   )
   expect "{problem}".starts_with(message)
