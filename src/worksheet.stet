@@ -13,16 +13,15 @@ import ./ledger { Ledger, Limits }
 import ./schedule { Slot }
 import ./slips { HeldBeforeOffense }
 
+// The fields with defaults are those that older JSON lacks.
 pub data Worksheet {
   cases: List<CaseLine>,  // In the docket's order.
   days: List<DayLine>,    // Every date from the first booking to the hearing.
   unexplained_gaps: List<Gap>,
-  // The fields with defaults are those that older JSON lacks.
   overlaps: List<Gap> = [],       // Custody during an explained gap.
   unused_days: List<Gap> = [],    // Spare days that an order could carry over.
   may_miss_credit: Bool = false,  // The search couldn't make sure that the totals are the best.
   held_before_offense: List<HeldBeforeOffense> = [],
-  // Sentenced counts, where a stay names another of the case's.
   counts_on_no_stay: List<Size> = [],
   sooner_in_opposite_order: Date?,  // The final date by the other credit order, if it's earlier.
 }

@@ -164,11 +164,12 @@ test "the order doesn't change when a single chain ends" {
   ])).sooner_in_opposite_order is none
 }
 
-test "JSON that was written with no overlaps or unused_days field still reads" {
+test "JSON that was written before the later flags were added still reads" {
   expect json.decode<Worksheet>(
     each(
       `{"cases":[],"days":[],"unexplained_gaps":[]}`,
       `{"cases":[],"days":[],"unexplained_gaps":[],"overlaps":[]}`,
+      `{"cases":[],"days":[],"unexplained_gaps":[],"overlaps":[],"unused_days":[]}`,
     )
   ) == prepare(docket_of([], []))
 }

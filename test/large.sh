@@ -20,7 +20,7 @@ grep -Fx 'In custody: 7,305 days (7,300 credited, 5 not credited)' out
 grep -Fx 'Final date: 2026-01-01' out
 
 # Forty sentences in a tree, each after the one with half its number, and too few days for them all.
-# The search for trades has to give up, since trying every one would never end.
+# Trying every trade would never end, but the program still has to make sure of the best totals.
 cases='{"number": "CR-1", "sentence": {"term": {"days": 90}}}' custody=""
 for n in $(seq 2 40); do
   cases="$cases,{\"number\": \"CR-$n\","
@@ -36,6 +36,7 @@ done
 {"defendant": "Pat Doe", "hearing": "2026-01-01", "cases": [$cases], "custody": [$custody]}
 END
 grep -Fx 'In custody: 366 days (365 credited, 1 not credited)' out
+[ "$(grep -c '^Trading days' out)" -eq 0 ]
 
 # The first docket again, but each hold is on a dismissed case, so it's carried days that are traded.
 cases="" custody="" follows=""

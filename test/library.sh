@@ -42,5 +42,19 @@ test "a caller can enter the counts of one case" {
   expect credit.prepare(entered).days.count(day => day.outcomes == [:credited, :credited]) == 5
   expect credit.text(entered).contains("\nCounts of 7: 7, 7b.\n")
 }
+
+test "a caller is told of the clerk's slips, and whether credit may be missing" {
+  var entered = Docket.read(example)
+  booking = entered.custody[0].from.date
+  entered.cases[0].offense_date = booking.plus_days(1)
+  sentence = credit.Sentence { term: credit.Term { days: 5 } }
+  entered.cases.push(credit.Case { number: "101b", count_of: "CR-101", sentence })
+
+  sheet = credit.prepare(entered)
+  early = credit.HeldBeforeOffense { case: 0, from: booking, to: booking }
+  expect sheet.held_before_offense == [early]
+  expect sheet.counts_on_no_stay == [4]
+  expect not sheet.may_miss_credit
+}
 END
 stet test src/sample.stet
