@@ -2,9 +2,8 @@
 
 Assigns the days that a defendant has spent in custody to concurrent and consecutive sentences, under
 a court's own rules. The worksheet gives each case's credit and end date, says why any day wasn't
-credited, and flags for the judge any unexplained gap, any custody during an explained one, and any
-spare days that an order could carry over. **End dates ignore good time, parole, and suspended and life
-terms.**
+credited, and flags for the judge any unexplained gap, any spare days that an order could carry over,
+and entries that look like slips. **End dates ignore good time, parole, and suspended and life terms.**
 
     stet build
     tmp/main examples/rivera.json           # prints examples/rivera.txt
@@ -28,15 +27,18 @@ Start from [examples/rivera.json](examples/rivera.json).
 
 Each `to` is a release, even if the same jail books the defendant on the next date. **Under `overnight`,
 that costs a day:** a stay that ends on May 10 and another that begins on May 11 lose May 10. So enter
-unbroken time in one jail as one stay.
+unbroken time in one jail as one stay. Enter a transfer across midnight with no time between its stays:
+if one jail's release is at 23:30 on May 10, and the next one's booking is at 00:30, begin the second stay
+at `2026-05-10 23:30`.
 
 Months and years are measured from where the sentence would begin with no credit, never from the booking.
 Someone who's held for all of February 2026, and given a month on March 1, has 28 days of credit against
 a term of 31, and three days left to serve.
 
-A stay is refused if the hearing's year less its booking's year is over 100. For a hearing in 2026, all
-of 1926 is accepted and all of 1925 is refused. That catches 0026 for 2026, but **a nearer slip, such as
-2016, isn't caught**. Explained gaps and excluded periods have no such limit.
+A stay or an excluded period is refused if the hearing's year less the year of its `from` is over 100. For
+a hearing in 2026, all of 1926 is accepted and all of 1925 is refused. That catches 0026 for 2026, but **a
+nearer slip, such as 2016, isn't refused**. A stay is flagged if it reaches back before a case's
+`offense_date`, so enter that where it's known. Explained gaps have no such limit.
 
 | Rule | Choices |
 |-|-|
@@ -82,11 +84,32 @@ source under "Held on", and says the first of these that's true:
 | not carried to B: other days cover the whole term | The same, with `"term_covered"` |
 | not carried to B: already counted toward C | The same, with `{"credited_to":2}` |
 
+## The best totals
+The best totals give the first sentence in the credit order as many days as the rules allow, then the second
+as many as it can have without lowering the first's total, and so on. Own days are settled first, and then
+carried ones. Neither credit order is sure to give the earliest possible release.
+
+A docket of up to eight sentences and eight stays always gets the best totals, within seconds, however long
+its terms and stays. A larger one gets them too, or else the judge is told:
+
+    Trading days between cases might give more credit.
+
+That line means that the search reached its limit before it could make sure. It can appear only with chains
+that branch, or with counts under `one_case`, and never if every term is covered.
+
 ## Flags for the judge
-The worksheet lists unexplained gaps, then overlaps, then spare days, each in date order with one line for
-an unbroken run of dates. Last, it says if the opposite credit order would end custody sooner. The JSON
-and the library's `Worksheet` always have `unexplained_gaps`, `overlaps` and `unused_days`, as lists of
-`from` and `to`.
+The worksheet lists these in order, with one line for an unbroken run of dates. The JSON and the library's
+`Worksheet` give each case by its position. The JSON always has each field but the last.
+
+| Flag | Field | What it holds |
+|-|-|-|
+| Unexplained gaps | `unexplained_gaps` | Each run's `from` and `to`, in date order. |
+| Custody during an explained gap | `overlaps` | The same. |
+| Spare days | `unused_days` | The same. |
+| Trading might give more credit | `may_miss_credit` | `true` or `false`. |
+| Custody before an offense | `held_before_offense` | Each run's `case`, `from` and `to`, by case and then by date. |
+| A count on no stay | `counts_on_no_stay` | The counts, in the order of `cases`. |
+| The opposite credit order would end custody sooner | `sooner_in_opposite_order` | That order's final date, if it's earlier. |
 
 A spare date is flagged if no case got it, while some sentence still has days left and no offense date
 after it. All such dates are flagged, even if they're more than the days left.
@@ -99,6 +122,12 @@ neither raise this flag nor silence it.
 Bonding out and coming back are ordinary. A stay and a gap don't overlap on a date that's both the stay's
 release and the gap's first date, or both its booking and the gap's last. Another stay or gap can still
 make that date an overlap.
+
+Every date that a case was held on before its `offense_date` is flagged, whether or not the case is sentenced
+or the date earns credit. Either date may be the wrong one, so **the stay still earns its credit**.
+
+A sentenced count is flagged if no stay names it, and some stay names another count of its case, whatever
+the local rules. The flag gives it no days. **A count that's missing from only some stays isn't caught.**
 
 ## The library
 Add it to a Stet project with `stet add DIR court/credit`, where DIR is this folder. credit.stet has all
@@ -116,8 +145,8 @@ pub fn credits(source: [u8]) -> List<Text> {
 
 ## What's proved
 The proofs are about `prepare`, from a `Docket` that's been read to the `Worksheet` that it returns. They
-rely on Stet's calendar, and on its way of comparing jails' names. **They don't show that a case gets as
-many days as trading could win it,** and sometimes it doesn't. See [Missed trades](#missed-trades).
+rely on Stet's calendar, and on its way of comparing jails' names. **They don't show that the totals are
+[the best](#the-best-totals).** That's only tested.
 
 A docket is refused for each of these, and for nothing else:
 - A case is listed twice, or has an offense date after the hearing.
@@ -125,6 +154,7 @@ A docket is refused for each of these, and for nothing else:
   reach the end of 9999 with no credit.
 - A stay names an unknown case, ends before it begins, has a date after the hearing, is booked beyond the
   limit of 100 years, or lacks times that the rules need.
+- An excluded period begins beyond the limit of 100 years.
 
 Counting days:
 - Each date from the first booking to the hearing appears once, however many jails it was spent in,
@@ -166,6 +196,11 @@ Flags for the judge:
 - A date is flagged as an overlap, or as spare, exactly if [the rules above](#flags-for-the-judge) say so.
   No date between an explained gap's first and last is credited without a flag.
 - Each run of such dates is flagged once, at its full length and in date order.
+- A date is flagged as before a case's offense exactly if a stay on that case covers it, and it's before the
+  `offense_date`. Each run is flagged once, at its full length, by case and then by date. No case is credited
+  with a day from before its offense without that flag.
+- A count is flagged as on no stay exactly if the rules above say so, once and in the order of `cases`.
+- The line about trading never appears if every term is covered.
 - If the opposite order is flagged, the date that's given is earlier than `final_date`.
 
 ## What's only tested
@@ -173,22 +208,16 @@ Flags for the judge:
 - The printed text and JSON. Drawn dockets are printed and read back, and their rows, counts, dates and
   flags are compared with the worksheet. Each date from the first booking up to the hearing has to be
   on the page, and the lists of counts have to match the docket.
-- That `count_of` changes no credit, date or flag under `each_concurrent`, or if no case has two counts.
+- That `count_of` changes nothing but its own flag and list under `each_concurrent`, or if no case has two
+  counts.
 - That the opposite order is flagged whenever it ends custody sooner, and with that order's final date.
-- That no docket causes a panic or an endless search. A few conditions that should always hold, such
-  as that credit never pushes a sentence off the calendar, are checked as it runs.
-- Which of its own or offered days a case takes, and that trades win it as many as they can. Totals are compared with
-  a full search, in both orders. They match along a single chain, along chains that run side by side,
-  and for the cases that have their turns before any chain branches. Where chains branch, they match
-  on every input with three short sentences and three days, and on 500 drawn ones with five sentences.
-  They also match on 500 drawn inputs with five counts of up to three cases, under `one_case`.
-  Offered days go through the same search, after the own days are fixed.
-
-## Missed trades
-The search for trades is limited where chains branch, and under `one_case` where counts that share their
-days compete with another case. **A missed trade can cost a defendant weeks, and the worksheet may not flag
-it.** One docket with five entries leaves 44 days to serve, though every term could have been covered.
-Misses are rare with five entries, but common on larger dockets that have no days to spare.
-[REVIEWS.md](REVIEWS.md) has that docket and the measurements, and NOTES.md has an example with chains.
-
-Neither credit order is sure to give the earliest possible release. All that's proved still holds.
+- That the flags for custody before an offense and for a count on no stay change no credit or date.
+- That no docket causes a panic or an endless search. A few conditions that should always hold are checked
+  on every run: credit never pushes a sentence off the calendar, a trade lowers no case's total, and the
+  days that the exact search chooses keep the rules of credit.
+- That a worksheet without the line about trading has the best totals. They're compared with a full search,
+  in both orders, on drawn inputs of up to eight entries and a few days, with chains, counts or both. Dockets
+  with longer stays are built from a known answer, with own days or carried ones.
+- That small dockets never get that line, and nor do those without counts or branching chains. Dockets of
+  eight sentences and eight stays are timed with a century in custody.
+- Which of its own or offered days a case takes, and that the exact search moves none unless a total improves.

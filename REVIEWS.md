@@ -1,4 +1,7 @@
 # Reviews
+The owner has answered questions 1 to 12 below, which describe the program as it was. The days that were lost
+in 1, 2 and 12 are now given, the slips in 3 and 5 are flagged, and the one in 10 is refused. README.md has
+advice for 11. On the others, the program's behavior stands.
 
 ## 2027-01-08, at f540d55
 **No bug found.** Several gaps that README.md or NOTES.md names can hurt a defendant, and are listed below.
