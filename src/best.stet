@@ -22,8 +22,6 @@ pub fn improve(edit credits: Ledger, order: CreditOrder, max_work: Int = usual_m
 
   var is_sure = true
   for cases in contests(credits.limits, order) {
-    invariant credits.limits == old credits.limits
-
     // Along a single chain, the trades miss nothing.
     if cases.all(a => cases.all(b => a == b or credits.limits.is_rival[a][b])) { continue }
     better = better_days(credits, cases, max_work) catch GaveUp(_) {

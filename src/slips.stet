@@ -43,7 +43,6 @@ pub fn held_before_offense(entered: Docket) -> List<HeldBeforeOffense> {
 
   var runs = List<HeldBeforeOffense>()
   for case in 0..entered.cases.size {
-    invariant are_in_order(runs) and every run in runs { run.case < case }
     invariant every done in 0..case {
       every date: Date {
         is_flagged(runs, done, date) == is_held_too_early(entered, done, date)

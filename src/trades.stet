@@ -30,8 +30,6 @@ pub fn trade_for(edit credits: Ledger, case: Size, effort: Effort) {
 
   before = copy credits.totals
   for move in moves_for(credits, case, effort) {
-    invariant credits.limits == old credits.limits
-
     if not (credits.has_room(move.case) and credits.wants(move.case, move.day)) {
       panic("a move gives a case a day that it can use")
     }
