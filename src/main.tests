@@ -56,6 +56,32 @@ fn expect_golden(args: Str, name: Str) {
     == CommandResult { stdout: golden_text("{name}.out") }
 }
 
+test "a date's hours add up within a jail and count once, and a transfer needs none"
+    with scenarios {
+  with_tool(() => expect_golden("-", "minimum-hours"))
+}
+
+test "under overnight, a transfer across midnight costs a day unless its stays meet"
+    with scenarios {
+  with_tool(() => expect_golden("-", "transfers-overnight"))
+}
+
+test "months and years go by the calendar, from a month's end in a leap year" with scenarios {
+  with_tool(() => {
+    scenarios.write_file("months.json", golden_text("months-and-years.json"))
+    expect run_command("months.json")
+      == CommandResult { stdout: golden_text("months-and-years.out") }
+  })
+}
+
+test "a docket with no custody leaves every term whole, and raises no flag" with scenarios {
+  with_tool(() => expect_golden("-", "no-custody"))
+}
+
+test "the dates that a thorough trade gives are the ones that are printed" with scenarios {
+  with_tool(() => expect_golden("-", "thorough-trade"))
+}
+
 test "a stay during time on bond keeps its credit, and the judge is told" with scenarios {
   with_tool(() => {
     expect_golden("-", "forgotten-release")
