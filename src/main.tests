@@ -31,8 +31,10 @@ test "a docket that's refused or missing gives a message and no worksheet" with 
     }
 
     expect run_command("-", input: "[").exit_code == 1
-    expect run_command("x")
-      == CommandResult { exit_code: 2, stderr: "credit: \"x\": no such file or folder\n" }
+    expect run_command("missing.json") == CommandResult {
+      exit_code: 2,
+      stderr: "credit: \"missing.json\": no such file or folder\n",
+    }
   })
 }
 
@@ -97,43 +99,6 @@ test "bonding out and coming back raise no flag" with scenarios {
   })
 }
 
-test "a booking more than 100 years before the hearing is refused" with scenarios {
-  mistyped = `{"defendant": "Pat Doe", "hearing": "2026-03-01",`
-    + `"cases": [{"number": "A", "sentence": {"term": {"months": 6}}}],`
-    + `"custody": [{"jail": "County", "from": "0026-02-01", "held_on": ["A"]}]}`
-  just_over = `{"defendant": "Pat Doe", "hearing": "2026-01-01",`
-    + `"cases": [{"number": "A", "sentence": {"term": {"days": 30}}}],`
-    + `"custody": [{"jail": "County", "from": "2025-12-20", "held_on": ["A"]},`
-    + `{"jail": "County", "from": "1925-12-31", "to": "1926-01-02", "held_on": ["A"]}]}`
-  (input, at) = each((mistyped, 0), (just_over, 1))
-  with_tool(() => {
-    expect run_command("-", input: input) == CommandResult {
-      exit_code: 1,
-      stderr: "credit: custody[{at}] begins more than 100 years before the hearing\n",
-    }
-  })
-}
-
-test "an excluded period that begins more than 100 years before the hearing is refused"
-    with scenarios {
-  mistyped = `{"from": "0026-05-01", "to": "2026-05-10", "reason": "older sentence"}`
-  just_over = `{"from": "1926-01-01", "to": "1926-01-31", "reason": "older sentence"},`
-    + `{"from": "1925-12-31", "to": "2026-05-10", "reason": "older sentence"}`
-  (excluded, at) = each((mistyped, 0), (just_over, 1))
-  input = `{"defendant": "Pat Doe", "hearing": "2026-06-01",`
-    + `"cases": [{"number": "A", "sentence": {"term": {"days": 180}}}],`
-    + `"custody": [{"jail": "County", "from": "2026-02-01", "held_on": ["A"]}],`
-    + `"excluded": [`
-    + excluded
-    + `]}`
-  with_tool(() => {
-    expect run_command("-", input: input) == CommandResult {
-      exit_code: 1,
-      stderr: "credit: excluded[{at}] begins more than 100 years before the hearing\n",
-    }
-  })
-}
-
 test "all of the hundredth year before the hearing's is accepted" with scenarios {
   with_tool(() => expect_golden("-", "oldest-booking"))
 }
@@ -146,35 +111,10 @@ test "spare days are carried by order, shared and traded, after the cases' own d
   })
 }
 
-test "a sentence that carries from itself is refused" with scenarios {
-  input = `{"defendant": "Pat Doe", "hearing": "2026-06-01",`
-    + `"cases": [{"number": "A", "sentence": {"term": {"days": 30}, "carry_from": ["A"]}}],`
-    + `"custody": [{"jail": "County", "from": "2026-05-01", "held_on": ["A"]}]}`
-  with_tool(() => {
-    expect run_command("-", input: input) == CommandResult {
-      exit_code: 1,
-      stderr: "credit: case A carries from A, which isn't another case in cases\n",
-    }
-  })
-}
-
 test "nothing from before an offense is carried to its case, or flagged for it" with scenarios {
   with_tool(() => {
     expect_golden("-", "offense-dates")
     expect_golden("--json -", "offer-reasons")
-  })
-}
-
-test "an offense may be on the hearing date, but not after it" with scenarios {
-  input = `{"defendant": "Pat Doe", "hearing": "2026-06-01", "cases": [`
-    + `{"number": "A", "offense_date": "2026-06-01", "sentence": {"term": {"days": 30}}},`
-    + `{"number": "B", "offense_date": "2026-06-02"}],`
-    + `"custody": [{"jail": "County", "from": "2026-05-01", "held_on": ["A"]}]}`
-  with_tool(() => {
-    expect run_command("-", input: input) == CommandResult {
-      exit_code: 1,
-      stderr: "credit: case B has an offense date after the hearing\n",
-    }
   })
 }
 
@@ -201,33 +141,6 @@ test "each count takes its own turn, and trades and carries like any case" with 
   })
 }
 
-test "a blank count_of is refused" with scenarios {
-  input = `{"defendant": "Pat Doe", "hearing": "2026-06-01",`
-    + `"rules": {"shared_credit": "one_case"},`
-    + `"cases": [{"number": "7a", "count_of": " ", "sentence": {"term": {"days": 30}}}],`
-    + `"custody": [{"jail": "County", "from": "2026-05-01", "held_on": ["7a"]}]}`
-  with_tool(() => {
-    refused = run_command("-", input: input)
-    expect refused.exit_code == 1 and refused.stdout.is_empty()
-    expect refused.stderr.contains("cases[0].count_of")
-      and refused.stderr.contains("can't be blank")
-  })
-}
-
-test "a stay has to name a count by its own number" with scenarios {
-  input = `{"defendant": "Pat Doe", "hearing": "2026-06-01",`
-    + `"rules": {"shared_credit": "one_case"}, "cases": [`
-    + `{"number": "7a", "count_of": "CR-7", "sentence": {"term": {"days": 30}}},`
-    + `{"number": "7b", "count_of": "CR-7", "sentence": {"term": {"days": 30}}}],`
-    + `"custody": [{"jail": "County", "from": "2026-05-01", "held_on": ["CR-7"]}]}`
-  with_tool(() => {
-    expect run_command("-", input: input) == CommandResult {
-      exit_code: 1,
-      stderr: "credit: custody[0] is held on CR-7, which isn't in cases\n",
-    }
-  })
-}
-
 test "no day is lost among counts, own or carried, or where chains branch" with scenarios {
   name = each("best-among-counts", "best-carried", "best-where-chains-branch")
   with_tool(() => expect_golden("-", name))
@@ -248,4 +161,32 @@ test "a count that no stay names gets nothing, and the judge is told" with scena
 
 test "the JSON gives the cases that have slips by their positions" with scenarios {
   with_tool(() => expect_golden("--json -", "slips"))
+}
+
+// Given golden/refused-NAME.json, the command prints just this message.
+fn expect_refusal(name: Str, message: Str) {
+  for args in ["-", "--json -"] {
+    expect run_command(args, input: golden_text("refused-{name}.json"))
+      == CommandResult { exit_code: 1, stderr: "credit: {message}\n" }
+  }
+}
+
+test "a refusal names the entry that's at fault, and gives no worksheet" with scenarios {
+  (name, message) = each(
+    ("booked-in-0026", "custody[0] begins more than 100 years before the hearing"),
+    ("booked-in-1925", "custody[1] begins more than 100 years before the hearing"),
+    ("excluded-from-0026", "excluded[0] begins more than 100 years before the hearing"),
+    ("excluded-from-1925", "excluded[1] begins more than 100 years before the hearing"),
+    ("carries-from-itself", "case A carries from A, which isn't another case in cases"),
+    // Case A's offense is on the hearing date itself, which is allowed.
+    ("offense-after-hearing", "case B has an offense date after the hearing"),
+    ("held-on-case-name", "custody[0] is held on CR-7, which isn't in cases"),
+    ("release-with-no-time", "custody[1] needs times of day, since the rules count hours"),
+    ("blank-count-of", `"cases[0].count_of": can't be blank`),
+    (
+      "misspelled-rule",
+      `"rules": line 4: partial_day isn't allowed here. Did you mean partial_days?`,
+    ),
+  )
+  with_tool(() => expect_refusal(name, message))
 }
