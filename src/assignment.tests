@@ -22,8 +22,8 @@ fn assigned(
   days: [Str],
   order: CreditOrder = :first_to_last,
 ) -> List<Text> {
-  credits = assign(limits_of(terms, rivals, days), order).credits
-  credits.holders.map(cases => cases.sorted().map(case => "{Char(letters[case])}").join(""))
+  ledger = assign(limits_of(terms, rivals, days), order).ledger
+  ledger.holders.map(cases => cases.sorted().map(case => "{Char(letters[case])}").join(""))
 }
 
 test "concurrent sentences each get a shared day, up to their terms" {
@@ -77,8 +77,8 @@ type SmallTerm = Size where it <= 4
 
 fn totals_of(limits: Limits, order: CreditOrder) -> List<Size> {
   found = assign(limits, order)
-  expect found.is_best
-  in_order(found.credits.totals, order)
+  expect found.is_known_best
+  in_order(found.ledger.totals, order)
 }
 
 test "along a single chain, no other assignment does better" (
@@ -221,9 +221,9 @@ test "where trading finds the best totals, each case keeps the dates that it gav
   var rng = random.new(seed)
   limits = stretched(drawn_contest(edit rng, 3, 8), rng.between(1, 6))
   traded = by_trading(limits, order)
-  credits = assign(limits, order).credits
-  expect in_order(credits.totals, order) >= in_order(traded.totals, order)
-  if credits.totals == traded.totals { expect credits.holders == traded.holders }
+  ledger = assign(limits, order).ledger
+  expect in_order(ledger.totals, order) >= in_order(traded.totals, order)
+  if ledger.totals == traded.totals { expect ledger.holders == traded.holders }
 }
 
 test "where trading misses, the days are in long runs, and a case beside the rest keeps its own" {
@@ -232,7 +232,7 @@ test "where trading misses, the days are in long runs, and a case beside the res
     stretched(limits_of([2, 2, 1, 1, 1, 3], rivals, ["ADEF", "ACDE", "BCEF", "ABEF", "ABCDEF"]), 30)
   expect by_trading(limits, :first_to_last).totals == [60, 60, 30, 30, 15, 90]
 
-  runs = assign(limits, :first_to_last).credits.holders.chunks_by(cases => cases[..])
+  runs = assign(limits, :first_to_last).ledger.holders.chunks_by(cases => cases[..])
   expect runs.map(run => (run.size, run[0].sorted()))
     == [(30, [3, 5]), (30, [2]), (30, [4, 5]), (30, [0, 1, 5]), (30, [0, 1])]
 }

@@ -17,22 +17,22 @@ const usual_max_work = 250_000_000
 
 // Leaves the ledger with the best totals, or returns false if it couldn't make sure of them. Cases
 // that have them already keep their days. `trades` must have been tried for every case.
-pub fn improve(edit credits: Ledger, order: CreditOrder, max_work: Int = usual_max_work) -> Bool {
-  claim credits.limits == old credits.limits
+pub fn improve(edit ledger: Ledger, order: CreditOrder, max_work: Int = usual_max_work) -> Bool {
+  claim ledger.limits == old ledger.limits
 
-  var is_sure = true
-  for cases in contests(credits.limits, order) {
+  var is_known_best = true
+  for cases in contests(ledger.limits, order) {
     // Along a single chain, the trades miss nothing.
-    if cases.all(a => cases.all(b => a == b or credits.limits.is_rival[a][b])) { continue }
-    better = better_days(credits, cases, max_work) catch GaveUp(_) {
-      is_sure = false
+    if cases.all(a => cases.all(b => a == b or ledger.limits.is_rival[a][b])) { continue }
+    better = better_days(ledger, cases, max_work) catch GaveUp(_) {
+      is_known_best = false
       continue
     }
 
-    if better is some(days) { reassign(edit credits, cases, days) }
+    if better is some(days) { reassign(edit ledger, cases, days) }
   }
 
-  is_sure
+  is_known_best
 }
 
 // The cases that could get a day, in groups with no rivals outside them. Each is in credit order.
@@ -62,9 +62,9 @@ fn connected(items: [Size], is_linked: fn(Size, Size) -> Bool) -> List<List<Size
 type Run { turn: Size, kind: Size }
 
 // The days of each of these cases under the best totals, or none if they have those totals now.
-fn better_days(credits: Ledger, cases: [Size], max_work: Int) -> List<List<Size>>? fails GaveUp {
-  limits = credits.limits
-  totals = cases.map(case => credits.totals[case])
+fn better_days(ledger: Ledger, cases: [Size], max_work: Int) -> List<List<Size>>? fails GaveUp {
+  limits = ledger.limits
+  totals = cases.map(case => ledger.totals[case])
   most = cases.map(case => most_days(limits, case))
   if totals == most { return none }
 
@@ -166,22 +166,22 @@ fn in_sequence(runs: [Size], are_rivals: fn(Size, Size) -> Bool) -> List<Size> {
   connected(runs, (a, b) => not are_rivals(a, b)).join([])
 }
 
-fn reassign(edit credits: Ledger, cases: [Size], days: [List<Size>]) {
-  claim credits.limits == old credits.limits
+fn reassign(edit ledger: Ledger, cases: [Size], days: [List<Size>]) {
+  claim ledger.limits == old ledger.limits
 
-  for day in 0..credits.holders.size {
+  for day in 0..ledger.holders.size {
     for case in cases {
-      if credits.holders[day].has(case) { credits.withdraw(case, day) }
+      if ledger.holders[day].has(case) { ledger.withdraw(case, day) }
     }
   }
 
   for turn, case in cases {
     for day in days[turn] {
-      if not (credits.has_room(case) and credits.is_open(case, day)) {
+      if not (ledger.has_room(case) and ledger.is_open(case, day)) {
         panic("the integer program keeps the rules of credit")
       }
 
-      credits.credit(case, day)
+      ledger.credit(case, day)
     }
   }
 }

@@ -4,13 +4,11 @@ import ./sample_limits { best_totals, drawn_contest, in_order }
 // Trades seldom miss on so few days, so this begins with no credit at all.
 test "the integer program finds the same totals as a full search" (seed: u64, order: CreditOrder) {
   var rng = random.new(seed)
-  var credits = Ledger.new(drawn_contest(edit rng, 3, rng.between(1, 6)))
-  cases = in_order(List.filled_by(credits.totals.size, case => Size(case)), order)
-  if better_days(credits, cases, usual_max_work) is some(days) {
-    reassign(edit credits, cases, days)
-  }
+  var ledger = Ledger.new(drawn_contest(edit rng, 3, rng.between(1, 6)))
+  cases = in_order(List.filled_by(ledger.totals.size, case => Size(case)), order)
+  if better_days(ledger, cases, usual_max_work) is some(days) { reassign(edit ledger, cases, days) }
 
-  expect in_order(credits.totals, order) == best_totals(credits.limits, order)
+  expect in_order(ledger.totals, order) == best_totals(ledger.limits, order)
 }
 
 // One case is the rival of all the others, which can share the only day.

@@ -6,12 +6,13 @@ import ./custody { Day }
 import ./docket { Case, CreditOrder, SpareDays }
 import ./ledger { Ledger, Limits }
 
-// Carried days have a ledger to themselves, so no trade for one can move a case's own days.
+// All of a docket's credit. Carried days have a ledger to themselves, so no trade for one can move
+// a case's own days.
 pub data Credits {
   own: Ledger,
   sources: List<List<Size>>,  // By case, those that it carries from, in the docket's order.
   carried: Ledger,            // Its terms are what the cases' own days have left to serve.
-  are_best: Bool,             // Both ledgers are known to have the best totals.
+  is_known_best: Bool,        // Both ledgers are known to have the best totals.
 }
 
 pub fn Credits.total(self, case: Size) -> Size { @own.totals[case] + @carried.totals[case] }
@@ -83,7 +84,7 @@ pub fn assign(
 ) -> Credits {
   proved require limits.is_sound() and limits.terms.size == cases.size
   proved require limits.is_eligible.size == calendar.size
-  claim result.own == assignment.assign(limits, order).credits
+  claim result.own == assignment.assign(limits, order).ledger
   claim result.own.limits == limits and result.is_sound(cases, rule)
   claim every day, row in result.carried.limits.is_eligible {
     opens_offers(row, result.own, result.sources, cases, day, calendar[day].date)
@@ -96,21 +97,21 @@ pub fn assign(
 
   own = assignment.assign(limits, order)
   sources = sources_by_case(cases, rule)
-  offers = limits_after(own.credits, sources, cases, calendar)
+  offers = limits_after(own.ledger, sources, cases, calendar)
 
   // Most dockets carry nothing, and needn't wait for a second search.
   carries = sources.any(from => not from.is_empty())
   carried = if carries {
     assignment.assign(offers, order)
   } else {
-    Assignment { credits: Ledger.new(offers), is_best: true }
+    Assignment { ledger: Ledger.new(offers), is_known_best: true }
   }
 
   Credits {
-    own: own.credits,
+    own: own.ledger,
     sources,
-    carried: carried.credits,
-    are_best: own.is_best and carried.is_best,
+    carried: carried.ledger,
+    is_known_best: own.is_known_best and carried.is_known_best,
   }
 }
 

@@ -24,20 +24,20 @@ type Search {
   dead_ends_left: Size,
 }
 
-pub fn trade_for(edit credits: Ledger, case: Size, effort: Effort) {
-  proved require case < credits.totals.size
-  claim loses_no_credit(old credits, credits)
+pub fn trade_for(edit ledger: Ledger, case: Size, effort: Effort) {
+  proved require case < ledger.totals.size
+  claim loses_no_credit(old ledger, ledger)
 
-  before = copy credits.totals
-  for move in moves_for(credits, case, effort) {
-    if not (credits.has_room(move.case) and credits.wants(move.case, move.day)) {
+  before = copy ledger.totals
+  for move in moves_for(ledger, case, effort) {
+    if not (ledger.has_room(move.case) and ledger.wants(move.case, move.day)) {
       panic("a move gives a case a day that it can use")
     }
 
-    take_from_rivals(edit credits, move.case, move.day)
+    take_from_rivals(edit ledger, move.case, move.day)
   }
 
-  if any other, total in before { credits.totals[other] < total } {
+  if any other, total in before { ledger.totals[other] < total } {
     panic("each rival wins back what a trade took from it")
   }
 }
@@ -48,14 +48,14 @@ spec fn loses_no_credit(before: Ledger, after: Ledger) -> Bool {
 }
 
 // The moves that win the case one day after another, until it's covered or the search fails.
-fn moves_for(credits: Ledger, case: Size, effort: Effort) -> List<Move> {
-  if not credits.has_room(case) { return [] }
-  if every day in 0..credits.holders.size { not credits.wants(case, day) } { return [] }
+fn moves_for(ledger: Ledger, case: Size, effort: Effort) -> List<Move> {
+  if not ledger.has_room(case) { return [] }
+  if every day in 0..ledger.holders.size { not ledger.wants(case, day) } { return [] }
 
-  var piles = Piles.of(credits.limits, credits.holders)
-  for _ in credits.totals[case]..credits.limits.terms[case] {
+  var piles = Piles.of(ledger.limits, ledger.holders)
+  for _ in ledger.totals[case]..ledger.limits.terms[case] {
     var search = Search {
-      moves_left: List.filled(credits.totals.size, effort.moves),
+      moves_left: List.filled(ledger.totals.size, effort.moves),
       dead_ends_left: effort.dead_ends,
     }
 
@@ -98,32 +98,32 @@ fn win_a_day(edit piles: Piles, edit search: Search, case: Size) -> Bool {
   false
 }
 
-pub fn take_from_rivals(edit credits: Ledger, case: Size, day: Size) {
-  proved require case < credits.totals.size and day < credits.holders.size
-  proved require credits.has_room(case) and credits.wants(case, day)
-  claim credits.limits == old credits.limits
-  claim credits.holders[day].has(case)
-  claim every other in 0..credits.totals.size {
+pub fn take_from_rivals(edit ledger: Ledger, case: Size, day: Size) {
+  proved require case < ledger.totals.size and day < ledger.holders.size
+  proved require ledger.has_room(case) and ledger.wants(case, day)
+  claim ledger.limits == old ledger.limits
+  claim ledger.holders[day].has(case)
+  claim every other in 0..ledger.totals.size {
     if other != case
-        and not (credits.limits.is_rival[case][other] and (old credits).holders[day].has(other)) {
-      keeps_its_days(old credits, credits, other)
+        and not (ledger.limits.is_rival[case][other] and (old ledger).holders[day].has(other)) {
+      keeps_its_days(old ledger, ledger, other)
     }
   }
 
-  while credits.rival_on(case, day) is some(rival) {
-    invariant credits.has_room(case) and credits.wants(case, day)
-    invariant credits.limits == old credits.limits
-    invariant every holder in credits.holders[day] { (old credits).holders[day].has(holder) }
-    invariant every other in 0..credits.totals.size {
-      if not (credits.limits.is_rival[case][other] and (old credits).holders[day].has(other)) {
-        keeps_its_days(old credits, credits, other)
+  while ledger.rival_on(case, day) is some(rival) {
+    invariant ledger.has_room(case) and ledger.wants(case, day)
+    invariant ledger.limits == old ledger.limits
+    invariant every holder in ledger.holders[day] { (old ledger).holders[day].has(holder) }
+    invariant every other in 0..ledger.totals.size {
+      if not (ledger.limits.is_rival[case][other] and (old ledger).holders[day].has(other)) {
+        keeps_its_days(old ledger, ledger, other)
       }
     }
 
-    credits.withdraw(rival, day)
+    ledger.withdraw(rival, day)
   }
 
-  credits.credit(case, day)
+  ledger.credit(case, day)
 }
 
 pub spec fn keeps_its_days(before: Ledger, after: Ledger, case: Size) -> Bool {

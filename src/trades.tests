@@ -3,38 +3,38 @@
 import random
 import ./sample_limits { drawn_contest, stretched }
 
-fn trade_by_model(edit credits: Ledger, case: Size, effort: Effort) {
-  while credits.has_room(case) {
+fn trade_by_model(edit ledger: Ledger, case: Size, effort: Effort) {
+  while ledger.has_room(case) {
     var search = Search {
-      moves_left: List.filled(credits.totals.size, effort.moves),
+      moves_left: List.filled(ledger.totals.size, effort.moves),
       dead_ends_left: effort.dead_ends,
     }
 
-    if not win_by_model(edit credits, edit search, case) { return }
+    if not win_by_model(edit ledger, edit search, case) { return }
   }
 }
 
-fn win_by_model(edit credits: Ledger, edit search: Search, case: Size) -> Bool {
-  for day in 0..credits.holders.size {
-    if credits.is_open(case, day) {
-      credits.credit(case, day)
+fn win_by_model(edit ledger: Ledger, edit search: Search, case: Size) -> Bool {
+  for day in 0..ledger.holders.size {
+    if ledger.is_open(case, day) {
+      ledger.credit(case, day)
       return true
     }
   }
 
   search.moves_left[case] -= 1
-  is_rival = copy credits.limits.is_rival[case]
+  is_rival = copy ledger.limits.is_rival[case]
   var tried = List<(List<Size>, List<Bool>)>()
-  for day in reverse 0..credits.holders.size {
-    if not credits.wants(case, day)
-        or credits.holders[day].any(holder => is_rival[holder] and search.moves_left[holder] <= 0) {
+  for day in reverse 0..ledger.holders.size {
+    if not ledger.wants(case, day)
+        or ledger.holders[day].any(holder => is_rival[holder] and search.moves_left[holder] <= 0) {
       continue
     }
 
-    likeness = (copy credits.holders[day], copy credits.limits.is_eligible[day])
+    likeness = (copy ledger.holders[day], copy ledger.limits.is_eligible[day])
     if tried.has(likeness) { continue }
     tried.push(likeness)
-    credits = after_trade(credits, edit search, case, day) else continue
+    ledger = after_trade(ledger, edit search, case, day) else continue
     search.moves_left[case] += 1
     return true
   }
@@ -47,10 +47,10 @@ fn win_by_model(edit credits: Ledger, edit search: Search, case: Size) -> Bool {
   false
 }
 
-fn after_trade(credits: Ledger, edit search: Search, case: Size, day: Size) -> Ledger? {
-  var traded = copy credits
+fn after_trade(ledger: Ledger, edit search: Search, case: Size, day: Size) -> Ledger? {
+  var traded = copy ledger
   take_from_rivals(edit traded, case, day)
-  for rival, total in credits.totals {
+  for rival, total in ledger.totals {
     while traded.totals[rival] < total {
       if not win_by_model(edit traded, edit search, rival) { return none }
     }
@@ -61,13 +61,13 @@ fn after_trade(credits: Ledger, edit search: Search, case: Size, day: Size) -> L
 
 test "trading by piles gives each case the same days as trading date by date" (seed: u64) {
   var rng = random.new(seed)
-  var credits = Ledger.new(stretched(drawn_contest(edit rng, 3, 6), rng.between(1, 3)))
-  var model = copy credits
-  for case in 0..credits.totals.size {
+  var ledger = Ledger.new(stretched(drawn_contest(edit rng, 3, 6), rng.between(1, 3)))
+  var model = copy ledger
+  for case in 0..ledger.totals.size {
     for effort in Effort.all {
-      trade_for(edit credits, case, effort)
+      trade_for(edit ledger, case, effort)
       trade_by_model(edit model, case, effort)
-      expect credits.holders == model.holders
+      expect ledger.holders == model.holders
     }
   }
 }

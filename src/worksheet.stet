@@ -145,7 +145,7 @@ pub fn prepare(entered: Docket) -> Worksheet fails docket.Problem {
       and has_own_days(
         result.days,
         custody.calendar(entered),
-        assignment.assign(alone, entered.rules.credit_order).credits,
+        assignment.assign(alone, entered.rules.credit_order).ledger,
       )
   }
 
@@ -179,7 +179,7 @@ pub fn prepare(entered: Docket) -> Worksheet fails docket.Problem {
     unexplained_gaps: gaps.unexplained(entered),
     overlaps,
     unused_days: unused_days(entered, credits.own, days, cases),
-    may_miss_credit: not credits.are_best and cases.any(line => line.slot.days > 0),
+    may_miss_credit: not credits.is_known_best and cases.any(line => line.slot.days > 0),
     held_before_offense,
     counts_on_no_stay: slips.counts_on_no_stay(entered),
     sooner_in_opposite_order: sooner_in_opposite_order(
