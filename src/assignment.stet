@@ -2,7 +2,7 @@
 // and trade (trades.stet), and then an exact search finds any totals that they missed (best.stet).
 import ./best
 import ./docket { CreditOrder }
-import ./ledger { Ledger, Limits }
+import ./ledger { Ledger, Limits, keeps_its_days }
 import ./trades
 
 // If `is_known_best` is false, the totals may still be the best, but the search couldn't make sure.
@@ -90,7 +90,7 @@ fn take_due_days(edit ledger: Ledger, case: Size, order: CreditOrder) {
   claim ledger.limits == old ledger.limits
   claim is_settled(ledger, case, order)
   claim every other in 0..ledger.totals.size {
-    if order.puts_before(other, case) { trades.keeps_its_days(old ledger, ledger, other) }
+    if order.puts_before(other, case) { keeps_its_days(old ledger, ledger, other) }
   }
 
   for day in 0..ledger.holders.size {
@@ -99,12 +99,12 @@ fn take_due_days(edit ledger: Ledger, case: Size, order: CreditOrder) {
     }
 
     invariant every other in 0..ledger.totals.size {
-      if order.puts_before(other, case) { trades.keeps_its_days(old ledger, ledger, other) }
+      if order.puts_before(other, case) { keeps_its_days(old ledger, ledger, other) }
     }
 
     if not ledger.has_room(case) { return }
     if ledger.wants(case, day) and ledger.rival_ahead_on(case, day, order) is none {
-      trades.take_from_rivals(edit ledger, case, day)
+      ledger.take_from_rivals(case, day)
     }
   }
 }

@@ -124,3 +124,36 @@ pub fn Ledger.withdraw(edit self, case: Size, day: Size) {
   @holders[day].retain(holder => holder != case)
   @totals[case] -= 1
 }
+
+// Credits the day to this case, and withdraws it from any rivals that have it.
+pub fn Ledger.take_from_rivals(edit self, case: Size, day: Size) {
+  proved require case < @totals.size and day < @holders.size
+  proved require @has_room(case) and @wants(case, day)
+  claim @limits == old @limits
+  claim @holders[day].has(case)
+  claim every other in 0..@totals.size {
+    if other != case and not (@limits.is_rival[case][other] and (old @holders)[day].has(other)) {
+      keeps_its_days(old self, self, other)
+    }
+  }
+
+  while @rival_on(case, day) is some(rival) {
+    invariant @has_room(case) and @wants(case, day)
+    invariant @limits == old @limits
+    invariant every holder in @holders[day] { (old @holders)[day].has(holder) }
+    invariant every other in 0..@totals.size {
+      if not (@limits.is_rival[case][other] and (old @holders)[day].has(other)) {
+        keeps_its_days(old self, self, other)
+      }
+    }
+
+    @withdraw(rival, day)
+  }
+
+  @credit(case, day)
+}
+
+pub spec fn keeps_its_days(before: Ledger, after: Ledger, case: Size) -> Bool {
+  after.totals[case] == before.totals[case]
+    and every day, cases in before.holders { after.holders[day].has(case) == cases.has(case) }
+}

@@ -34,7 +34,7 @@ pub fn trade_for(edit ledger: Ledger, case: Size, effort: Effort) {
       panic("a move gives a case a day that it can use")
     }
 
-    take_from_rivals(edit ledger, move.case, move.day)
+    ledger.take_from_rivals(move.case, move.day)
   }
 
   if any other, total in before { ledger.totals[other] < total } {
@@ -96,37 +96,4 @@ fn win_a_day(edit piles: Piles, edit search: Search, case: Size) -> Bool {
   }
 
   false
-}
-
-pub fn take_from_rivals(edit ledger: Ledger, case: Size, day: Size) {
-  proved require case < ledger.totals.size and day < ledger.holders.size
-  proved require ledger.has_room(case) and ledger.wants(case, day)
-  claim ledger.limits == old ledger.limits
-  claim ledger.holders[day].has(case)
-  claim every other in 0..ledger.totals.size {
-    if other != case
-        and not (ledger.limits.is_rival[case][other] and (old ledger).holders[day].has(other)) {
-      keeps_its_days(old ledger, ledger, other)
-    }
-  }
-
-  while ledger.rival_on(case, day) is some(rival) {
-    invariant ledger.has_room(case) and ledger.wants(case, day)
-    invariant ledger.limits == old ledger.limits
-    invariant every holder in ledger.holders[day] { (old ledger).holders[day].has(holder) }
-    invariant every other in 0..ledger.totals.size {
-      if not (ledger.limits.is_rival[case][other] and (old ledger).holders[day].has(other)) {
-        keeps_its_days(old ledger, ledger, other)
-      }
-    }
-
-    ledger.withdraw(rival, day)
-  }
-
-  ledger.credit(case, day)
-}
-
-pub spec fn keeps_its_days(before: Ledger, after: Ledger, case: Size) -> Bool {
-  after.totals[case] == before.totals[case]
-    and every day, cases in before.holders { after.holders[day].has(case) == cases.has(case) }
 }

@@ -49,7 +49,7 @@ fn win_by_model(edit ledger: Ledger, edit search: Search, case: Size) -> Bool {
 
 fn after_trade(ledger: Ledger, edit search: Search, case: Size, day: Size) -> Ledger? {
   var traded = copy ledger
-  take_from_rivals(edit traded, case, day)
+  traded.take_from_rivals(case, day)
   for rival, total in ledger.totals {
     while traded.totals[rival] < total {
       if not win_by_model(edit traded, edit search, rival) { return none }
