@@ -33,9 +33,7 @@ fn by_trading(take limits: Limits, order: CreditOrder) -> Ledger {
 
   has_branches = limits.has_branches()
   var ledger = Ledger.new(limits)
-  count = ledger.totals.size
-  for turn in 0..count {
-    case = case_on_turn(turn, count, order)
+  for case in order.turns(ledger.totals.size) {
     take_due_days(edit ledger, case, order)
     trades.trade_for(edit ledger, case, :quick)
     if has_branches { trades.trade_for(edit ledger, case, :thorough) }
@@ -47,27 +45,39 @@ fn by_trading(take limits: Limits, order: CreditOrder) -> Ledger {
   ledger
 }
 
+// Each case in turn takes the days that it's due.
 fn settle(edit ledger: Ledger, order: CreditOrder) {
   claim ledger.limits == old ledger.limits
   claim every case in 0..ledger.totals.size { is_settled(ledger, case, order) }
 
-  count = ledger.totals.size
-  for turn in 0..count {
+  turns = order.turns(ledger.totals.size)
+  for turn, case in turns {
     invariant ledger.limits == old ledger.limits
-    invariant every done in 0..count {
-      if order.puts_before(done, case_on_turn(turn, count, order)) {
-        is_settled(ledger, done, order)
-      }
-    }
+    invariant every done in turns[..turn] { is_settled(ledger, done, order) }
 
-    take_due_days(edit ledger, case_on_turn(turn, count, order), order)
+    spec before = ledger
+    take_due_days(edit ledger, case, order)
+    prove every done in turns[..turn] { is_settled(ledger, done, order) } by {
+      stays_settled(before, ledger, done, case, order)
+    }
   }
 }
 
-fn case_on_turn(turn: Int, count: Size, order: CreditOrder) -> Int {
-  match order {
-    :first_to_last => turn
-    :last_to_first => count - 1 - turn
+// What a case is due depends only on its own days and on those of the cases ahead of it.
+proof fn stays_settled(before: Ledger, after: Ledger, case: Size, later: Size, order: CreditOrder) {
+  require after.limits == before.limits, case < before.totals.size, order.puts_before(case, later)
+  require every other in 0..before.totals.size {
+    if order.puts_before(other, later) { keeps_its_days(before, after, other) }
+  }
+
+  claim if is_settled(before, case, order) { is_settled(after, case, order) }
+
+  prove every day in 0..before.holders.size {
+    if is_due(after, case, day, order) { is_due(before, case, day, order) }
+  } by {
+    prove every holder in before.holders[day] {
+      if order.puts_before(holder, later) { after.holders[day].has(holder) }
+    }
   }
 }
 

@@ -37,10 +37,7 @@ pub fn improve(edit ledger: Ledger, order: CreditOrder, max_work: Int = usual_ma
 
 // The cases that could get a day, in groups with no rivals outside them. Each is in credit order.
 fn contests(limits: Limits, order: CreditOrder) -> List<List<Size>> {
-  var cases = List
-    .filled_by(limits.terms.size, case => Size(case))
-    .filter(case => most_days(limits, case) > 0)
-  if order is :last_to_first { cases.reverse() }
+  cases = order.turns(limits.terms.size).filter(case => most_days(limits, case) > 0)
   connected(cases, (a, b) => limits.is_rival[a][b])
 }
 

@@ -92,6 +92,19 @@ pub fn CreditOrder.puts_before(self, a: Int, b: Int) -> Bool {
   }
 }
 
+// The positions of this many cases, in the order of their turns.
+pub fn CreditOrder.turns(self, count: Size) -> List<Size> {
+  claim every case in result { case < count }
+  claim every case in 0..count { result.has(case) }
+  claim every i, a in result {
+    every j, b in result {
+      if i < j { @puts_before(a, b) }
+    }
+  }
+
+  List.filled_by(count, turn => Size(if self is :first_to_last { turn } else { count - 1 - turn }))
+}
+
 // An older booking or exclusion is taken for a mistyped year. Only the years' numbers are compared.
 const max_years_before_hearing = 100
 

@@ -94,3 +94,9 @@ test "each refusal names the entry that's at fault" {
   )
   expect "{problem}".starts_with(message)
 }
+
+test "the cases take their turns from either end of the docket" {
+  expect CreditOrder.first_to_last.turns(3) == [0, 1, 2]
+  expect CreditOrder.last_to_first.turns(3) == [2, 1, 0]
+  expect each(CreditOrder.all).turns(0) == []
+}
