@@ -16,7 +16,7 @@ const always_searched = 8
 const usual_max_work = 250_000_000
 
 // Leaves the ledger with the best totals, or returns false if it couldn't make sure of them. Cases
-// that have them already keep their days. `trades` must have been tried for every case.
+// that have them already keep their days. Every case must have had its turn to trade.
 pub fn improve(edit ledger: Ledger, order: CreditOrder, max_work: Int = usual_max_work) -> Bool {
   claim ledger.limits == old ledger.limits
 
@@ -55,57 +55,80 @@ fn connected(items: [Size], is_linked: fn(Size, Size) -> Bool) -> List<List<Size
   Graph.of_lists(links).connected_components().to_lists().map(group => group.map(at => items[at]))
 }
 
-// A case's share of one kind of day. `turn` is its position in its contest.
-type Run { turn: Size, kind: Size }
-
 // The days of each of these cases under the best totals, or none if they have those totals now.
 fn better_days(ledger: Ledger, cases: [Size], max_work: Int) -> List<List<Size>>? fails GaveUp {
-  limits = ledger.limits
   totals = cases.map(case => ledger.totals[case])
-  most = cases.map(case => most_days(limits, case))
+  most = cases.map(case => most_days(ledger.limits, case))
   if totals == most { return none }
 
-  kinds = List
-    .filled_by(limits.is_eligible.size, day => Size(day))
-    .group_by(day => cases.map(case => limits.is_eligible[day][case]))
-    .values()
+  program = Program.of(ledger.limits, cases)
+  allowed = if cases.size <= always_searched { Int.max_value() } else { max_work }
+  program.days_in(try program.solve(most, totals, allowed))
+}
+
+// The integer program for one contest. Its numbers are the cases' totals in the order of their
+// turns, then each run's length, and then each run's days onward. So the totals matter most, and of
+// the ways to reach them, it prefers a case's earliest kinds.
+type Program {
+  limits: read Limits,
+  case_count: Size,
+  kinds: List<List<Size>>,  // The days of each kind.
+  runs: List<Run>,          // By turn, and then by kind.
+}
+
+// A case's share of one kind of day. `turn` is its position in its contest.
+type Run { case: Size, turn: Size, kind: Size }
+
+fn Program.of(limits: Limits, cases: [Size]) -> Program {
+  kinds = kinds_of_day(limits, cases)
   var runs = List<Run>()
   for turn, case in cases {
     for kind, days in kinds {
-      if limits.is_eligible[days[0]][case] { runs.push(Run { turn, kind }) }
+      if limits.is_eligible[days[0]][case] { runs.push(Run { case, turn, kind }) }
     }
   }
 
+  Program { limits, case_count: cases.size, kinds, runs }
+}
+
+// Groups the days by which of these cases are eligible for them, in the order of their first days.
+fn kinds_of_day(limits: Limits, cases: [Size]) -> List<List<Size>> {
+  List
+    .filled_by(limits.is_eligible.size, day => Size(day))
+    .group_by(day => cases.map(case => limits.is_eligible[day][case]))
+    .values()
+}
+
+// Where the run's length is among the numbers.
+fn Program.length(self, run: Size) -> Size { @case_count + run }
+
+// Where the count of its kind's days from its first on is. The more, the earlier the run begins.
+fn Program.days_onward(self, run: Size) -> Size { @case_count + @runs.size + run }
+
+// No total is above `most`. Returns none if the best totals are no better than `to_beat`.
+fn Program.solve(self, most: [Size], to_beat: [Size], max_work: Int) -> List<Size>? fails GaveUp {
   // Each run takes a step, and each step reads every run, so a huge program needn't even be built.
-  allowed = if cases.size <= always_searched { Int.max_value() } else { max_work }
-  if runs.size > allowed / runs.size { fail GaveUp {} }
+  if @runs.size > max_work / @runs.size { fail GaveUp {} }
 
-  // The totals come first. Of the ways to reach them, that prefers a case's earliest kinds.
-  unknowns = Unknowns { case_count: cases.size, run_count: runs.size }
-  sizes = runs.map(run => Size(kinds[run.kind].size))
-  constraints = totals_add_up(unknowns, runs) + rivals_take_turns(unknowns, runs, limits, cases)
-  solution = try integer_program.greatest(most + sizes + sizes, constraints, totals, allowed)
+  sizes = @runs.map(run => Size(@kinds[run.kind].size))
+  constraints = @totals_add_up() + @rivals_take_turns()
+  integer_program.greatest(most + sizes + sizes, constraints, to_beat, max_work)
+}
 
-  var days = List.filled(cases.size, List<Size>())
-  for at, run in runs {
-    onward = kinds[run.kind].last_items(solution[unknowns.days_onward(at)])
-    days[run.turn].extend(onward[..solution[unknowns.length(at)]])
+// Reads a solution back, as the days of each case in turn.
+fn Program.days_in(self, solution: [Size]) -> List<List<Size>> {
+  var days = List.filled(@case_count, List<Size>())
+  for at, run in @runs {
+    onward = @kinds[run.kind].last_items(solution[@days_onward(at)])
+    days[run.turn].extend(onward[..solution[@length(at)]])
   }
 
   days
 }
 
-// Where each number is in the integer program. The cases' totals are first, in the order of turns.
-type Unknowns { case_count: Size, run_count: Size }
-
-fn Unknowns.length(self, run: Size) -> Size { @case_count + run }
-
-// How many of its kind's days there are from the run's first on. The more, the earlier it begins.
-fn Unknowns.days_onward(self, run: Size) -> Size { @case_count + @run_count + run }
-
-fn totals_add_up(unknowns: Unknowns, runs: [Run]) -> List<Constraint> {
-  var lengths = List.filled(unknowns.case_count, List<Size>())
-  for at, run in runs { lengths[run.turn].push(unknowns.length(at)) }
+fn Program.totals_add_up(self) -> List<Constraint> {
+  var lengths = List.filled(@case_count, List<Size>())
+  for at, run in @runs { lengths[run.turn].push(@length(at)) }
 
   var constraints = List<Constraint>()
   for turn, parts in lengths {
@@ -117,38 +140,20 @@ fn totals_add_up(unknowns: Unknowns, runs: [Run]) -> List<Constraint> {
 }
 
 // Within a kind, each run ends before its rivals' runs begin, or else by the kind's last day.
-fn rivals_take_turns(
-  unknowns: Unknowns,
-  runs: [Run],
-  limits: Limits,
-  cases: [Size],
-) -> List<Constraint> {
+fn Program.rivals_take_turns(self) -> List<Constraint> {
   var constraints = List<Constraint>()
-  for _, of_kind in List.filled_by(runs.size, at => Size(at)).group_by(at => runs[at].kind) {
-    queue =
-      in_sequence(of_kind, (a, b) => limits.is_rival[cases[runs[a].turn]][cases[runs[b].turn]])
+  for _, of_kind in List.filled_by(@runs.size, at => Size(at)).group_by(at => @runs[at].kind) {
+    queue = @in_sequence(of_kind)
     for place, run in queue {
-      // A rival that has to wait for another one of these needs no constraint of its own.
-      var next = List<Size>()
-      for later in queue[place + 1..] {
-        is_rival = limits.is_rival[cases[runs[later].turn]]
-        if is_rival[cases[runs[run].turn]]
-            and not next.any(other => is_rival[cases[runs[other].turn]]) {
-          next.push(later)
-        }
-      }
-
-      length = unknowns.length(run)
-      onward = unknowns.days_onward(run)
+      length = @length(run)
+      onward = @days_onward(run)
+      next = @next_rivals(run, queue[place + 1..])
       if next.is_empty() {
         constraints.push(Constraint { added: [length], subtracted: [onward] })
       }
 
       for later in next {
-        constraints.push(Constraint {
-          added: [length, unknowns.days_onward(later)],
-          subtracted: [onward],
-        })
+        constraints.push(Constraint { added: [length, @days_onward(later)], subtracted: [onward] })
       }
     }
   }
@@ -159,8 +164,25 @@ fn rivals_take_turns(
 // Fixing the order of the runs loses nothing, provided that a run only ever waits for its own
 // rivals: if A is a rival before B, and B before C, then A and C have to be rivals. That's so along
 // chains, in either credit order, and under `one_case` once the counts that share are side by side.
-fn in_sequence(runs: [Size], are_rivals: fn(Size, Size) -> Bool) -> List<Size> {
-  connected(runs, (a, b) => not are_rivals(a, b)).join([])
+fn Program.in_sequence(self, runs: [Size]) -> List<Size> {
+  connected(runs, (a, b) => not @are_rivals(a, b)).join([])
+}
+
+// The run's rivals among those behind it. One that has to wait for another of these is left out,
+// since it needs no constraint of its own.
+fn Program.next_rivals(self, run: Size, behind: [Size]) -> List<Size> {
+  var next = List<Size>()
+  for later in behind {
+    if @are_rivals(later, run) and not next.any(other => @are_rivals(later, other)) {
+      next.push(later)
+    }
+  }
+
+  next
+}
+
+fn Program.are_rivals(self, a: Size, b: Size) -> Bool {
+  @limits.is_rival[@runs[a].case][@runs[b].case]
 }
 
 fn reassign(edit ledger: Ledger, cases: [Size], days: [List<Size>]) {
