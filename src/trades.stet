@@ -9,7 +9,15 @@
 import ./ledger { Ledger }
 import ./piles { Move, Piles }
 
-// Without a limit on its dead ends, a search would take time that's exponential in the cases.
+// How hard to look for one more day. The columns are where the two counts of a Search begin.
+//
+// With 2 moves, a case can be asked to move again within a trade that it has already moved in, as
+// when it gives up one day to win two. 300 dead ends is a balance and not an exact bound: more find
+// a few more trades, and with no limit the time would be exponential in the cases.
+//
+// The exact search doesn't make `thorough` a leftover. That moves no day unless a total improves,
+// so these trades decide the dates that are printed, as in golden/thorough-trade.json. Dropping
+// `thorough`, or moving either number up or down, gives some dockets other dates.
 pub table Effort | moves: Int | dead_ends: Size {
   quick          | 1          | 0
   thorough       | 2          | 300
