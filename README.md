@@ -173,6 +173,7 @@ Sharing days:
   that were held on different dates can still compete for the days that another case can give up.
 - If a case's own days are short of its term, it has every day held on it that could earn credit, except
   those that went to a case ahead of it in the credit order that can't share them. The reason names that case.
+- A trade lowers no case's total.
 
 Carrying spare days:
 - A day is carried only if it was offered, and never from before the offense. Every offer is listed under
@@ -213,8 +214,8 @@ Flags for the judge:
 - That the opposite order is flagged whenever it ends custody sooner, and with that order's final date.
 - That the flags for custody before an offense and for a count on no stay change no credit or date.
 - That no docket causes a panic or an endless search. A few conditions that should always hold are checked
-  on every run: credit never pushes a sentence off the calendar, a trade lowers no case's total, and the
-  days that the exact search chooses keep the rules of credit.
+  on every run: credit never pushes a sentence off the calendar, and the days that the exact search
+  chooses keep the rules of credit.
 - That a worksheet without the line about trading has the best totals. They're compared with a full search,
   in both orders, on drawn inputs of up to eight entries and a few days, with chains, counts or both. Dockets
   with longer stays are built from a known answer, with own days or carried ones.

@@ -50,6 +50,11 @@ pub type Ledger {
     }
   }
 
+  // No case has the same day twice.
+  claim every cases in @holders {
+    every case in cases { cases.count_of(case) == 1 }
+  }
+
   // A case's total counts its days, and is never more than its term.
   claim every case, total in @totals {
     total == @holders.count(cases => cases.has(case)) and total <= @limits.terms[case]
@@ -129,28 +134,47 @@ pub fn Ledger.withdraw(edit self, case: Size, day: Size) {
 pub fn Ledger.take_from_rivals(edit self, case: Size, day: Size) {
   proved require case < @totals.size and day < @holders.size
   proved require @has_room(case) and @wants(case, day)
+  spec had = (old @holders)[day]
   claim @limits == old @limits
-  claim @holders[day].has(case)
+  claim @holders == (old @holders).with_item_at(day, sharers(had, @limits.is_rival[case]) + [case])
+  claim every other, total in @totals {
+    total
+      == (old @totals)[other]
+        + Int(other == case)
+        - Int(had.has(other) and @limits.is_rival[case][other])
+  }
+
   claim every other in 0..@totals.size {
-    if other != case and not (@limits.is_rival[case][other] and (old @holders)[day].has(other)) {
+    if other != case and not (had.has(other) and @limits.is_rival[case][other]) {
       keeps_its_days(old self, self, other)
     }
   }
 
   while @rival_on(case, day) is some(rival) {
-    invariant @has_room(case) and @wants(case, day)
-    invariant @limits == old @limits
-    invariant every holder in @holders[day] { (old @holders)[day].has(holder) }
-    invariant every other in 0..@totals.size {
-      if not (@limits.is_rival[case][other] and (old @holders)[day].has(other)) {
-        keeps_its_days(old self, self, other)
-      }
+    invariant @limits == old @limits and @has_room(case) and @wants(case, day)
+    invariant @holders == (old @holders).with_item_at(day, @holders[day])
+    invariant sharers(@holders[day], @limits.is_rival[case]) == sharers(had, @limits.is_rival[case])
+    invariant every other, total in @totals {
+      total + Int(had.has(other)) == (old @totals)[other] + Int(@holders[day].has(other))
     }
 
+    invariant every holder in @holders[day] { had.has(holder) }
+
+    proof same_sharers_without(rival, @holders[day], @limits.is_rival[case])
     @withdraw(rival, day)
   }
 
   @credit(case, day)
+}
+
+// Those of a day's holders that can share it with a case, given that case's row of `is_rival`.
+pub spec fn sharers(holders: [Size], is_rival: [Bool]) -> [Size] {
+  holders.filter(holder => is_rival.get(holder) != true)
+}
+
+proof fn same_sharers_without(rival: Size, holders: [Size], is_rival: [Bool]) {
+  require is_rival.get(rival) == true
+  claim sharers(holders.filter(holder => holder != rival), is_rival) == sharers(holders, is_rival)
 }
 
 pub spec fn keeps_its_days(before: Ledger, after: Ledger, case: Size) -> Bool {

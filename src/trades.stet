@@ -7,7 +7,7 @@
 // single chain. Where chains branch, the problem is list coloring, which no known search solves
 // both quickly and exactly. There a thorough search follows, and best.stet finds what it misses.
 import ./ledger { Ledger }
-import ./piles { Move, Piles }
+import ./trial { Move, Trial, can_be_made, holders_after, total_after }
 
 // How hard to look for one more day. The columns are where the two counts of a Search begin.
 //
@@ -32,22 +32,23 @@ type Search {
   dead_ends_left: Size,
 }
 
+// Wins the case all the days that this effort can find.
 pub fn trade_for(edit ledger: Ledger, case: Size, effort: Effort) {
   proved require case < ledger.totals.size
   claim loses_no_credit(old ledger, ledger)
 
-  before = copy ledger.totals
-  for move in moves_for(ledger, case, effort) {
-    if not (ledger.has_room(move.case) and ledger.wants(move.case, move.day)) {
-      panic("a move gives a case a day that it can use")
-    }
+  moves = moves_for(ledger, case, effort)
+  for at, move in moves {
+    invariant has_had_moves(ledger, old ledger, moves[..at])
 
     ledger.take_from_rivals(move.case, move.day)
   }
+}
 
-  if any other, total in before { ledger.totals[other] < total } {
-    panic("each rival wins back what a trade took from it")
-  }
+spec fn has_had_moves(ledger: Ledger, start: Ledger, moves: [Move]) -> Bool {
+  ledger.limits == start.limits
+    and (every day, cases in ledger.holders { cases == holders_after(start, moves, day) })
+    and every case, total in ledger.totals { total == total_after(start, moves, case) }
 }
 
 spec fn loses_no_credit(before: Ledger, after: Ledger) -> Bool {
@@ -57,45 +58,67 @@ spec fn loses_no_credit(before: Ledger, after: Ledger) -> Bool {
 
 // The moves that win the case one day after another, until it's covered or the search fails.
 fn moves_for(ledger: Ledger, case: Size, effort: Effort) -> List<Move> {
+  proved require case < ledger.totals.size
+  claim can_be_made(ledger, result)
+  claim every other, total in ledger.totals { total_after(ledger, result, other) >= total }
+
   if not ledger.has_room(case) { return [] }
   if every day in 0..ledger.holders.size { not ledger.wants(case, day) } { return [] }
 
-  var piles = Piles.of(ledger.limits, ledger.holders)
-  for _ in ledger.totals[case]..ledger.limits.terms[case] {
+  var trial = Trial.of(ledger)
+  for reached in ledger.totals[case]..ledger.limits.terms[case] {
+    invariant trial.start == ledger and trial.total(case) == reached
+    invariant every other, total in ledger.totals { trial.total(other) >= total }
+
     var search = Search {
       moves_left: List.filled(ledger.totals.size, effort.moves),
       dead_ends_left: effort.dead_ends,
     }
 
-    if not win_a_day(edit piles, edit search, case) { break }
+    if not win_a_day(edit trial, edit search, case) { break }
   }
 
-  piles.moves()
+  trial.moves
 }
 
-// Gives the case one more day, or returns false and leaves the piles as they were.
-fn win_a_day(edit piles: Piles, edit search: Search, case: Size) -> Bool {
-  if piles.first_open_day(case) is some(day) {
-    piles.make(Move { case, day })
+// Gives the case one more day and leaves every other total as it was, or else returns false and
+// keeps no move.
+fn win_a_day(edit trial: Trial, edit search: Search, case: Size) -> Bool {
+  proved require case < trial.start.totals.size
+  proved require trial.total(case) < trial.start.limits.terms[case]
+  claim trial.start == (old trial).start and (old trial).moves.is_prefix_of(trial.moves)
+  claim if result {
+    every other in 0..trial.start.totals.size {
+      trial.total(other) == (old trial).total(other) + Int(other == case)
+    }
+  } else {
+    trial.moves == (old trial).moves
+  }
+
+  if trial.piles.first_open_day(case) is some(day) {
+    trial.make(Move { case, day })
     return true
   }
 
   search.moves_left[case] -= 1
-  moves_before = piles.move_count()
+  moves_before = trial.moves.size
 
   // Asking for the latest day first leaves the rivals their earliest days, in unbroken runs.
-  for day in reverse piles.last_wanted_days(case) {
-    rivals = piles.rivals_on(case, day)
+  for day in reverse trial.piles.last_wanted_days(case) {
+    invariant trial.start == (old trial).start and trial.moves == (old trial).moves
+
+    move = Move { case, day }
+    rivals = trial.ousted_by(move)
     if rivals.any(rival => search.moves_left[rival] <= 0) { continue }
 
     // The day changes hands first, since a rival may need to share one that has just changed hands.
-    piles.make(Move { case, day })
-    if rivals.all(rival => win_a_day(edit piles, edit search, rival)) {
+    trial.make(move)
+    if win_a_day_each(edit trial, edit search, rivals) {
       search.moves_left[case] += 1
       return true
     }
 
-    piles.undo_to(moves_before)
+    trial.undo_to(moves_before)
   }
 
   if search.dead_ends_left > 0 {
@@ -104,4 +127,31 @@ fn win_a_day(edit piles: Piles, edit search: Search, case: Size) -> Bool {
   }
 
   false
+}
+
+// Stops at the first case that can't win one, and leaves the others' moves to be taken back.
+fn win_a_day_each(edit trial: Trial, edit search: Search, cases: [Size]) -> Bool {
+  proved require every case in cases {
+    case < trial.start.totals.size
+      and cases.count_of(case) == 1
+      and trial.total(case) < trial.start.limits.terms[case]
+  }
+
+  claim trial.start == (old trial).start and (old trial).moves.is_prefix_of(trial.moves)
+  claim if result {
+    every case in 0..trial.start.totals.size {
+      trial.total(case) == (old trial).total(case) + Int(cases.has(case))
+    }
+  }
+
+  for at, case in cases {
+    invariant trial.start == (old trial).start and (old trial).moves.is_prefix_of(trial.moves)
+    invariant every other in 0..trial.start.totals.size {
+      trial.total(other) == (old trial).total(other) + Int(cases[..at].has(other))
+    }
+
+    if not win_a_day(edit trial, edit search, case) { return false }
+  }
+
+  true
 }
