@@ -2,8 +2,8 @@
 pub module
 
 import ./src/custody
+import ./src/date_runs
 import ./src/docket
-import ./src/gaps
 import ./src/report
 import ./src/schedule
 import ./src/slips
@@ -47,6 +47,6 @@ pub type Reason = worksheet.Reason
 pub type NotCarried = worksheet.NotCarried
 pub type NotCarriedReason = worksheet.NotCarriedReason
 pub type Bar = custody.Bar
-pub type Gap = gaps.Gap
+pub type Gap = date_runs.Gap
 pub type HeldBeforeOffense = slips.HeldBeforeOffense
 pub type Problem = docket.Problem

@@ -1,4 +1,4 @@
-import ./gaps
+import ./date_runs { DateRun }
 import ./samples { docket_of, period, sentenced, stay }
 import ./slips
 
@@ -70,7 +70,7 @@ test "the line about trading and the slips come after spare days, and before the
   entered = docket_of([sentenced("A", 30), samples.count_of("A", sentenced("B", 30))], [])
   sheet = Worksheet {
     ..worksheet.prepare(entered),
-    unused_days: [gaps.Gap { from: day, to: day }],
+    unused_days: [DateRun { from: day, to: day }],
     may_miss_credit: true,
     held_before_offense: [slips.HeldBeforeOffense { case: 0, from: day, to: day }],
     counts_on_no_stay: [1],

@@ -7,8 +7,8 @@ import ./assignment
 import ./carrying { Credits }
 import ./chains { are_rivals, follows }
 import ./custody { Bar, earns_credit, is_barred, is_in_calendar, was_held }
+import ./date_runs { DateRun, are_apart, is_flagged }
 import ./docket { Docket }
-import ./gaps { Gap, is_flagged, is_overlap, needs_flag }
 import ./ledger { Ledger, Limits }
 import ./schedule { Slot }
 import ./slips { HeldBeforeOffense }
@@ -17,10 +17,10 @@ import ./slips { HeldBeforeOffense }
 pub data Worksheet {
   cases: List<CaseLine>,  // In the docket's order.
   days: List<DayLine>,    // Every date from the first booking to the hearing.
-  unexplained_gaps: List<Gap>,
-  overlaps: List<Gap> = [],       // Custody during an explained gap.
-  unused_days: List<Gap> = [],    // Spare days that an order could carry over.
-  may_miss_credit: Bool = false,  // The search couldn't make sure that the totals are the best.
+  unexplained_gaps: List<DateRun>,
+  overlaps: List<DateRun> = [],     // Custody during an explained gap.
+  unused_days: List<DateRun> = [],  // Spare days that an order could carry over.
+  may_miss_credit: Bool = false,    // The search couldn't make sure that the totals are the best.
   held_before_offense: List<HeldBeforeOffense> = [],
   counts_on_no_stay: List<Size> = [],
   sooner_in_opposite_order: Date?,  // The final date by the other credit order, if it's earlier.
@@ -93,25 +93,16 @@ pub fn prepare(entered: Docket) -> Worksheet fails docket.Problem {
     any line in result.cases { line.ends is some(ends) and sooner < ends }
   }
 
-  claim if succeeds { gaps.are_apart(result.unexplained_gaps) }
   claim if succeeds {
-    every date: Date {
-      is_flagged(result.unexplained_gaps, date) == needs_flag(entered, date)
-    }
+    slips.flags_unexplained_gaps(result.unexplained_gaps, entered)
   }
 
-  claim if succeeds { gaps.are_apart(result.overlaps) }
-  claim if succeeds {
-    every date: Date {
-      is_flagged(result.overlaps, date) == is_overlap(entered, date)
-    }
-  }
-
+  claim if succeeds { slips.flags_overlaps(result.overlaps, entered) }
   claim if succeeds {
     flags_credit_while_out(result.days, result.overlaps, entered)
   }
 
-  claim if succeeds { gaps.are_apart(result.unused_days) }
+  claim if succeeds { are_apart(result.unused_days) }
   claim if succeeds {
     every date: Date {
       is_flagged(result.unused_days, date) == any day in result.days {
@@ -136,7 +127,7 @@ pub fn prepare(entered: Docket) -> Worksheet fails docket.Problem {
   }
 
   claim if succeeds {
-    slips.lists_forgotten_counts(result.counts_on_no_stay, entered)
+    slips.flags_forgotten_counts(result.counts_on_no_stay, entered)
   }
 
   // A case's own days are just those that the search gives it before anything is carried.
@@ -169,14 +160,14 @@ pub fn prepare(entered: Docket) -> Worksheet fails docket.Problem {
 
   cases = case_lines(entered, credits)
   proof dates_agree(cases, entered)
-  overlaps = gaps.overlaps(entered)
+  overlaps = slips.overlaps(entered)
   proof credit_while_out_is_flagged(days, overlaps, entered)
   held_before_offense = slips.held_before_offense(entered)
   proof credit_before_offense_is_flagged(days, held_before_offense, entered)
   Worksheet {
     cases,
     days,
-    unexplained_gaps: gaps.unexplained(entered),
+    unexplained_gaps: slips.unexplained_gaps(entered),
     overlaps,
     unused_days: unused_days(entered, credits.own, days, cases),
     may_miss_credit: not credits.is_known_best and cases.any(line => line.slot.days > 0),
@@ -236,7 +227,7 @@ fn sooner_in_opposite_order(
 }
 
 // The judge should know of days that went to no case, while a sentence could still use them.
-fn unused_days(entered: Docket, own: Ledger, days: [DayLine], lines: [CaseLine]) -> List<Gap> {
+fn unused_days(entered: Docket, own: Ledger, days: [DayLine], lines: [CaseLine]) -> List<DateRun> {
   proved require lines.size == entered.cases.size and own.totals.size == lines.size
   proved require own.holders.size == days.size
   proved require every i, a in days {
@@ -246,7 +237,7 @@ fn unused_days(entered: Docket, own: Ledger, days: [DayLine], lines: [CaseLine])
   }
 
   proved require every at, day in days { shows_spare(day, own, at, entered) }
-  claim gaps.are_apart(result)
+  claim are_apart(result)
   claim every date: Date {
     is_flagged(result, date)
       == any day in days { day.date == date and could_be_carried(day, lines, entered) }
@@ -268,7 +259,7 @@ fn unused_days(entered: Docket, own: Ledger, days: [DayLine], lines: [CaseLine])
     }
   }
 
-  gaps.join(dates)
+  date_runs.join(dates)
 }
 
 // The date is spare on some case and no case got it, though some sentence has days left and no
@@ -400,7 +391,7 @@ spec fn credits_only_the_past(days: [DayLine], entered: Docket) -> Bool {
 }
 
 // Nobody is credited with a day in the middle of an explained gap unless the judge is told.
-spec fn flags_credit_while_out(days: [DayLine], overlaps: [Gap], entered: Docket) -> Bool {
+spec fn flags_credit_while_out(days: [DayLine], overlaps: [DateRun], entered: Docket) -> Bool {
   every day in days {
     every period in entered.explained_gaps {
       if has_credit(day) and period.from < day.date < period.to { is_flagged(overlaps, day.date) }
@@ -417,7 +408,7 @@ spec fn flags_credit_before_offense(
     if day.outcomes.get(at) is some(:credited | :carried_from(_))
         and case.offense_date is some(offense)
         and day.date < offense {
-      slips.is_flagged(runs, at, day.date)
+      is_flagged(slips.runs_of(runs, at), day.date)
     }
   }
 }

@@ -53,10 +53,10 @@ proof fn waits_for_chain(slots: [Slot], cases: [docket.Case], later: Int, earlie
   }
 }
 
-proof fn credit_while_out_is_flagged(days: [DayLine], overlaps: [Gap], entered: Docket) {
+proof fn credit_while_out_is_flagged(days: [DayLine], overlaps: [DateRun], entered: Docket) {
   require every day in days { day.date <= entered.hearing and accounts_for(day, entered) }
   require every day in days { accounts_for_offers(day, entered) }
-  require every date: Date { is_flagged(overlaps, date) == is_overlap(entered, date) }
+  require slips.flags_overlaps(overlaps, entered)
   claim flags_credit_while_out(days, overlaps, entered)
 
   prove every day in days {

@@ -1,6 +1,8 @@
 import ./samples { docket_of, period, sentenced, stay }
 
-fn flagged(entered: Docket) -> List<Text> { unexplained(entered).map(gap => "{gap.from} {gap.to}") }
+fn flagged(entered: Docket) -> List<Text> {
+  unexplained_gaps(entered).map(gap => "{gap.from} {gap.to}")
+}
 
 fn with_stays(spans: [docket.Span]) -> Docket { docket_of([sentenced("A", 1)], spans) }
 
