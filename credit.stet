@@ -1,6 +1,7 @@
 // Assigns the days spent in custody to sentences. This is the module that other projects import.
 pub module
 
+import ./src/case_lines
 import ./src/custody
 import ./src/date_runs
 import ./src/docket
@@ -39,7 +40,7 @@ pub type CreditOrder = docket.CreditOrder
 
 // What comes back.
 pub type Worksheet = worksheet.Worksheet
-pub type CaseLine = worksheet.CaseLine
+pub type CaseLine = case_lines.CaseLine
 pub type Slot = schedule.Slot
 pub type DayLine = worksheet.DayLine
 pub type Outcome = worksheet.Outcome

@@ -1,13 +1,14 @@
 // The rules for each date's outcomes and each case's line, as README.md gives them under "What's
 // proved", and in that order. `worksheet.prepare` claims them all. None of this ever runs, and none
 // of the code should share it, or one slip would change both. Each flag's rule is beside the flag.
-import time
+import time { Date }
 import ./carrying
+import ./case_lines { CaseLine }
 import ./chains { are_rivals, follows }
 import ./custody { earns_credit, is_barred, is_in_calendar, was_held }
 import ./docket { Docket }
 import ./schedule
-import ./worksheet { CaseLine, DayLine, NotCarried, Outcome }
+import ./worksheet { DayLine, NotCarried, Outcome }
 
 // Counting days
 
@@ -19,7 +20,7 @@ pub spec fn lists_each_date_once(days: [DayLine], entered: Docket) -> Bool {
     }
   })
     and (every day in days { is_in_calendar(entered, day.date) })
-    and every date: time.Date {
+    and every date: Date {
       if is_in_calendar(entered, date) {
         any day in days { day.date == date }
       }
@@ -187,7 +188,7 @@ pub spec fn serves_in_turn(lines: [CaseLine], entered: Docket) -> Bool {
   }
 }
 
-pub spec fn is_latest_end(latest: time.Date?, lines: [CaseLine]) -> Bool {
+pub spec fn is_latest_end(latest: Date?, lines: [CaseLine]) -> Bool {
   date = latest else return every line in lines { line.ends is none }
   (any line in lines { line.ends == date }) and every line in lines {
     if line.ends is some(ends) { ends <= date }

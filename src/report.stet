@@ -2,8 +2,9 @@
 import printf
 import time { Date }
 import unicode
+import ./case_lines { CaseLine }
 import ./docket { Case, Docket, Period, Rules, Term }
-import ./worksheet { CaseLine, Outcome, Worksheet }
+import ./worksheet { Outcome, Worksheet }
 
 // `sheet` is the worksheet that was prepared from `entered`.
 pub fn text(entered: Docket, sheet: Worksheet) -> Text {

@@ -5,10 +5,12 @@ import json { Json }
 import time { Date }
 import ./assignment
 import ./carrying { Credits }
+import ./case_lines { CaseLine }
 import ./chains { are_rivals, follows }
 import ./custody { Bar }
 import ./date_runs { DateRun, are_apart, is_flagged }
 import ./docket { Docket }
+import ./eligibility { has_cases_of, has_day, limits_of }
 import ./ledger { Ledger, Limits }
 import ./promises {
   accounts_for, accounts_for_offers, adds_up, carried_days, credits_no_chain_twice,
@@ -32,15 +34,6 @@ pub data Worksheet {
 }
 
 pub Worksheet is Json
-
-pub data CaseLine {
-  number: Text,
-  term_days: Size,
-  credit: Size,
-  slot: Slot,     // What's left to serve.
-  begins: Date?,  // None if nothing is left to serve.
-  ends: Date?,    // None if there's no sentence.
-}
 
 // There's an outcome for each of the worksheet's cases.
 pub data DayLine { date: Date, outcomes: List<Outcome> }
@@ -163,7 +156,7 @@ pub fn prepare(entered: Docket) -> Worksheet fails docket.Problem {
     carried_counts_agree(days, credits.carried.holders, case)
   }
 
-  cases = case_lines(entered, credits)
+  cases = case_lines.of(entered, credits)
   proof dates_agree(cases, entered)
   overlaps = slips.overlaps(entered)
   proof credit_while_out_is_flagged(days, overlaps, entered)
@@ -194,13 +187,7 @@ pub proof fn explained_gaps_change_no_case(entered: Docket, explained_gaps: List
 pub fn Worksheet.final_date(self) -> Date? {
   claim is_latest_end(result, @cases)
 
-  latest_end(@cases)
-}
-
-fn latest_end(lines: [CaseLine]) -> Date? {
-  claim is_latest_end(result, lines)
-
-  lines.filter_map(line => line.ends).max_by(date => date)
+  case_lines.latest_end(@cases)
 }
 
 // Credit on a short sentence that runs beside a longer one brings release no nearer, though the
@@ -217,10 +204,10 @@ fn sooner_in_opposite_order(
     any line in lines { line.ends is some(ends) and sooner < ends }
   }
 
-  ends = try latest_end(lines)
+  ends = try case_lines.latest_end(lines)
   order = entered.rules.credit_order.opposite()
   opposite = carrying.assign(entered.cases, entered.rules.spare_days, calendar, limits, order)
-  would_end = try latest_end(case_lines(entered, opposite))
+  would_end = try case_lines.latest_end(case_lines.of(entered, opposite))
   if would_end < ends { would_end } else { none }
 }
 
@@ -305,61 +292,6 @@ spec fn has_own_days(days: [DayLine], calendar: [custody.Day], own: Ledger) -> B
       (outcome is :credited) == own.holders[at].has(case)
     }
   }
-}
-
-spec fn has_cases_of(limits: Limits, entered: Docket) -> Bool {
-  limits.terms.size == entered.cases.size and every a in 0..entered.cases.size {
-    schedule.is_length_of(limits.terms[a], entered, a) and every b in 0..entered.cases.size {
-      limits.is_rival[a][b] == are_rivals(entered.cases, entered.rules.shared_credit, a, b)
-    }
-  }
-}
-
-spec fn has_day(limits: Limits, day: Size, held: custody.Day) -> Bool {
-  every case, is_eligible in limits.is_eligible[day] {
-    is_eligible == (held.is_held_on[case] and held.bar is none)
-  }
-}
-
-fn limits_of(entered: Docket, calendar: [custody.Day]) -> Limits {
-  proved require every held in calendar { held.is_held_on.size == entered.cases.size }
-  claim succeeds == schedule.fits_the_calendar(entered)
-  claim if succeeds { result.is_sound() and has_cases_of(result, entered) }
-  claim if succeeds {
-    result.is_eligible.size == calendar.size
-      and every day, held in calendar { has_day(result, day, held) }
-  }
-
-  Limits {
-    terms: schedule.term_days(entered),
-    is_eligible: calendar.map(day => day.is_held_on.map(is_held => is_held and day.bar is none)),
-    is_rival: chains.rival_table(entered.cases, entered.rules.shared_credit),
-  }
-}
-
-fn case_lines(entered: Docket, credits: Credits) -> List<CaseLine> {
-  proved require has_cases_of(credits.own.limits, entered)
-    and credits.is_sound(entered.cases, entered.rules.spare_days)
-  claim is_scheduled(result, entered)
-  claim every at, line in result {
-    line.credit == credits.total(at) and line.term_days == credits.own.limits.terms[at]
-  }
-
-  terms = credits.own.limits.terms
-  days_left = List.filled_by(terms.size, at => Size(terms[at] - credits.total(at)))
-  slots = schedule.lay_out(entered.cases, days_left)
-  List.filled_by(terms.size, at => CaseLine {
-    number: entered.cases[at].number,
-    term_days: terms[at],
-    credit: credits.total(at),
-    slot: slots[at],
-    begins: schedule.first_date(entered, slots[at]),
-    ends: if entered.cases[at].sentence is none {
-      none
-    } else {
-      schedule.last_date(entered, slots[at])
-    },
-  })
 }
 
 spec fn matches_ledgers(outcome: Outcome, credits: Credits, case: Size, day: Size) -> Bool {
