@@ -4,6 +4,7 @@ pub module
 import ./src/case_lines
 import ./src/custody
 import ./src/date_runs
+import ./src/day_lines
 import ./src/docket
 import ./src/report
 import ./src/schedule
@@ -42,11 +43,11 @@ pub type CreditOrder = docket.CreditOrder
 pub type Worksheet = worksheet.Worksheet
 pub type CaseLine = case_lines.CaseLine
 pub type Slot = schedule.Slot
-pub type DayLine = worksheet.DayLine
-pub type Outcome = worksheet.Outcome
-pub type Reason = worksheet.Reason
-pub type NotCarried = worksheet.NotCarried
-pub type NotCarriedReason = worksheet.NotCarriedReason
+pub type DayLine = day_lines.DayLine
+pub type Outcome = day_lines.Outcome
+pub type Reason = day_lines.Reason
+pub type NotCarried = day_lines.NotCarried
+pub type NotCarriedReason = day_lines.NotCarriedReason
 pub type Bar = custody.Bar
 pub type Gap = date_runs.Gap
 pub type HeldBeforeOffense = slips.HeldBeforeOffense

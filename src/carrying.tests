@@ -1,9 +1,10 @@
 // Compares drawn dockets' worksheets with a plain model of the rules for carrying, in README.md's
 // words. The model begins from the worksheet of the same docket with no carrying.
 import time
+import ./day_lines { DayLine, NotCarried, Outcome }
 import ./docket { Docket, Rules }
 import ./samples { drawn_docket }
-import ./worksheet { DayLine, NotCarried, Outcome, Worksheet, prepare }
+import ./worksheet { Worksheet, prepare }
 
 fn without_carrying(entered: Docket) -> Docket {
   var plain = Docket { ..entered, rules: Rules { ..entered.rules, spare_days: :by_order } }

@@ -1,5 +1,6 @@
 // Tries the whole library on generated dockets, which crowd their stays into a few days.
 import time { Date }
+import ./day_lines
 import ./docket { Case, Docket, PartialDays, Rules, Sentence, Span, Term }
 import ./report
 import ./samples { date, docket_of, drawn_docket }
@@ -170,7 +171,7 @@ test "a case with no rival takes its earliest days" (seed: u64) {
       .map(day => day.outcomes[at])
       .filter(
         outcome => outcome is :carried_from(_)
-          | :not_carried(worksheet.NotCarried { reason: :term_covered, .. })
+          | :not_carried(day_lines.NotCarried { reason: :term_covered, .. })
       )
     left = line.term_days - usable.count(outcome => outcome is :credited)
     expect offered.first_items(left).all(outcome => outcome is :carried_from(_))

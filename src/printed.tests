@@ -2,10 +2,11 @@
 // prepared. Nothing here uses the report's own helpers or wording.
 import json
 import time { Date }
+import ./day_lines { DayLine, Outcome }
 import ./docket { Docket, Term }
 import ./report
 import ./samples { date, drawn_docket }
-import ./worksheet { DayLine, Outcome, Worksheet, prepare }
+import ./worksheet { Worksheet, prepare }
 
 // The lines under a title, or no lines if the section says that it has none.
 fn section(entered: Docket, title: Str) -> List<Text> {
@@ -236,7 +237,7 @@ fn read_offer(text: Str, from: Size, entered: Docket) -> (Size, Outcome)? {
   (number, why) = (try text.strip_prefix("not carried to ")).cut_text(": ")
   receiver = position(entered, number)
   words = why else panic("{text} has no reason")
-  reason: worksheet.NotCarriedReason = if words.strip_prefix("before its offense on ")
+  reason: day_lines.NotCarriedReason = if words.strip_prefix("before its offense on ")
       is some(offense) {
     expect entered.cases[receiver].offense_date == date(offense)
     :before_offense
@@ -247,7 +248,7 @@ fn read_offer(text: Str, from: Size, entered: Docket) -> (Size, Outcome)? {
     :term_covered
   }
 
-  (receiver, :not_carried(worksheet.NotCarried { from, reason }))
+  (receiver, :not_carried(day_lines.NotCarried { from, reason }))
 }
 
 fn read_outcome(text: Str, entered: Docket) -> Outcome {

@@ -6,9 +6,9 @@ import ./carrying
 import ./case_lines { CaseLine }
 import ./chains { are_rivals, follows }
 import ./custody { earns_credit, is_barred, is_in_calendar, was_held }
+import ./day_lines { DayLine, NotCarried, Outcome }
 import ./docket { Docket }
 import ./schedule
-import ./worksheet { DayLine, NotCarried, Outcome }
 
 // Counting days
 

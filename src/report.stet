@@ -3,8 +3,9 @@ import printf
 import time { Date }
 import unicode
 import ./case_lines { CaseLine }
+import ./day_lines { Outcome }
 import ./docket { Case, Docket, Period, Rules, Term }
-import ./worksheet { Outcome, Worksheet }
+import ./worksheet { Worksheet }
 
 // `sheet` is the worksheet that was prepared from `entered`.
 pub fn text(entered: Docket, sheet: Worksheet) -> Text {
@@ -143,7 +144,7 @@ fn outcome_rows(outcomes: [Outcome], cases: [Case]) -> List<(Size, Text)> {
   held + offers
 }
 
-fn not_carried(receiver: Case, reason: worksheet.NotCarriedReason, cases: [Case]) -> Text {
+fn not_carried(receiver: Case, reason: day_lines.NotCarriedReason, cases: [Case]) -> Text {
   why = match reason {
     :before_offense => {
       offense = receiver.offense_date else panic("this reason is only given with an offense date")
@@ -156,7 +157,7 @@ fn not_carried(receiver: Case, reason: worksheet.NotCarriedReason, cases: [Case]
   "not carried to {receiver.number}: {why}"
 }
 
-fn reason_text(reason: worksheet.Reason, cases: [Case]) -> Text {
+fn reason_text(reason: day_lines.Reason, cases: [Case]) -> Text {
   match reason {
     :no_sentence => "no sentence in this case"
     :barred(:hearing_day) => "sentences begin on the hearing date"

@@ -1,3 +1,4 @@
+import ./day_lines { Outcome }
 import ./docket { Case, Rules }
 import ./samples { count_of, date, docket_of, period, sentenced, stay }
 
