@@ -13,6 +13,7 @@ import ./day_lines { DayLine, NotCarried, day_line, matches_ledgers, shows_spare
 import ./docket { Docket }
 import ./eligibility { has_cases_of, limits_of }
 import ./ledger { Ledger, Limits }
+import ./missed_credit
 import ./promises {
   accounts_for, accounts_for_offers, adds_up, carried_days, credits_no_chain_twice,
   credits_only_the_past, has_credit, is_latest_end, is_scheduled, is_spare, lists_each_date_once,
@@ -69,7 +70,7 @@ pub fn prepare(entered: Docket) -> Worksheet fails docket.Problem {
   }
 
   claim if succeeds and result.sooner_in_opposite_order is some(sooner) {
-    any line in result.cases { line.ends is some(ends) and sooner < ends }
+    missed_credit.ends_after(result.cases, sooner)
   }
 
   claim if succeeds {
@@ -81,19 +82,11 @@ pub fn prepare(entered: Docket) -> Worksheet fails docket.Problem {
     flags_credit_while_out(result.days, result.overlaps, entered)
   }
 
-  claim if succeeds { are_apart(result.unused_days) }
   claim if succeeds {
-    every date: Date {
-      is_flagged(result.unused_days, date) == any day in result.days {
-        day.date == date and could_be_carried(day, result.cases, entered)
-      }
-    }
+    missed_credit.flags_unused_days(result.unused_days, result.days, result.cases, entered)
   }
 
-  claim if succeeds and result.may_miss_credit {
-    any line in result.cases { line.credit < line.term_days }
-  }
-
+  claim if succeeds and result.may_miss_credit { missed_credit.is_short_of_a_term(result.cases) }
   claim if succeeds {
     slips.flags_custody_before_offenses(result.held_before_offense, entered)
   }
@@ -148,11 +141,11 @@ pub fn prepare(entered: Docket) -> Worksheet fails docket.Problem {
     days,
     unexplained_gaps: slips.unexplained_gaps(entered),
     overlaps,
-    unused_days: unused_days(entered, credits.own, days, cases),
-    may_miss_credit: not credits.is_known_best and cases.any(line => line.slot.days > 0),
+    unused_days: missed_credit.unused_days(entered, credits.own, days, cases),
+    may_miss_credit: missed_credit.trading_might_give_more(credits, cases),
     held_before_offense,
     counts_on_no_stay: slips.counts_on_no_stay(entered),
-    sooner_in_opposite_order: sooner_in_opposite_order(
+    sooner_in_opposite_order: missed_credit.sooner_in_opposite_order(
       entered, calendar, credits.own.limits, cases,
     ),
   }
@@ -169,73 +162,6 @@ pub fn Worksheet.final_date(self) -> Date? {
   claim is_latest_end(result, @cases)
 
   case_lines.latest_end(@cases)
-}
-
-// Credit on a short sentence that runs beside a longer one brings release no nearer, though the
-// same days might have on a sentence that follows. The judge should know when that has happened.
-fn sooner_in_opposite_order(
-  entered: Docket,
-  calendar: [custody.Day],
-  limits: Limits,
-  lines: [CaseLine],
-) -> Date? {
-  proved require limits.is_sound() and has_cases_of(limits, entered)
-  proved require limits.is_eligible.size == calendar.size
-  claim if result is some(sooner) {
-    any line in lines { line.ends is some(ends) and sooner < ends }
-  }
-
-  ends = try case_lines.latest_end(lines)
-  order = entered.rules.credit_order.opposite()
-  opposite = carrying.assign(entered.cases, entered.rules.spare_days, calendar, limits, order)
-  would_end = try case_lines.latest_end(case_lines.of(entered, opposite))
-  if would_end < ends { would_end } else { none }
-}
-
-// The judge should know of days that went to no case, while a sentence could still use them.
-fn unused_days(entered: Docket, own: Ledger, days: [DayLine], lines: [CaseLine]) -> List<DateRun> {
-  proved require lines.size == entered.cases.size and own.totals.size == lines.size
-  proved require own.holders.size == days.size
-  proved require every i, a in days {
-    every j, b in days {
-      if i < j { a.date < b.date }
-    }
-  }
-
-  proved require every at, day in days { shows_spare(day, own, at, entered) }
-  claim are_apart(result)
-  claim every date: Date {
-    is_flagged(result, date)
-      == any day in days { day.date == date and could_be_carried(day, lines, entered) }
-  }
-
-  var dates = List<Date>()
-  for at, day in days {
-    invariant every date: Date {
-      dates.has(date)
-        == any done in days[..at] { done.date == date and could_be_carried(done, lines, entered) }
-    }
-
-    if not day.outcomes.any(outcome => outcome.counts())
-        and any case in 0..lines.size { own.is_spare(case, at) }
-        and (any case, line in lines {
-          line.slot.days > 0 and not entered.cases[case].is_before_offense(day.date)
-        }) {
-      dates.push(day.date)
-    }
-  }
-
-  date_runs.join(dates)
-}
-
-// The date is spare on some case and no case got it, though some sentence has days left and no
-// offense date after it.
-spec fn could_be_carried(day: DayLine, lines: [CaseLine], entered: Docket) -> Bool {
-  (any at in 0..day.outcomes.size { is_spare(day, at, entered) })
-    and not has_credit(day)
-    and any at, line in lines {
-      line.slot.days > 0 and (entered.cases[at].offense_date else day.date) <= day.date
-    }
 }
 
 // Nobody is credited with a day in the middle of an explained gap unless the judge is told.
