@@ -119,3 +119,11 @@ pub spec fn shows_spare(line: DayLine, own: Ledger, day: Size, entered: Docket) 
     is_spare(line, case, entered) == own.is_spare(case, day)
   }
 }
+
+pub spec fn has_own_days(days: [DayLine], calendar: [custody.Day], own: Ledger) -> Bool {
+  days.size == calendar.size and days.size == own.holders.size and every at, day in days {
+    day.date == calendar[at].date and every case, outcome in day.outcomes {
+      (outcome is :credited) == own.holders[at].has(case)
+    }
+  }
+}

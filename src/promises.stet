@@ -1,14 +1,16 @@
-// The rules for each date's outcomes and each case's line, as README.md gives them under "What's
-// proved", and in that order. `worksheet.prepare` claims them all. None of this ever runs, and none
-// of the code should share it, or one slip would change both. Each flag's rule is beside the flag.
+// The rules that `worksheet.prepare` claims, under the headings that README.md gives them in
+// "What's proved". Just which dates are flagged is stated beside each flag, in slips.stet and
+// missed_credit.stet. None of this ever runs, and it's kept apart from the code that it judges.
 import time { Date }
 import ./carrying
 import ./case_lines { CaseLine }
 import ./chains { are_rivals, follows }
 import ./custody { earns_credit, is_barred, is_in_calendar, was_held }
+import ./date_runs { DateRun, is_flagged }
 import ./day_lines { DayLine, NotCarried, Outcome }
 import ./docket { Docket }
 import ./schedule
+import ./slips { HeldBeforeOffense }
 
 // Counting days
 
@@ -25,6 +27,13 @@ pub spec fn lists_each_date_once(days: [DayLine], entered: Docket) -> Bool {
         any day in days { day.date == date }
       }
     }
+}
+
+// Whatever was mistyped, no worksheet reaches back more than a hundred years. Nor does an exclusion
+// that reaches back so far cost anyone a day.
+pub spec fn stays_within_a_century(days: [DayLine], entered: Docket) -> Bool {
+  (every day in days { day.date.year >= entered.hearing.year - 100 })
+    and every period in entered.excluded { period.from.year >= entered.hearing.year - 100 }
 }
 
 // Every case has an outcome on this day, and it's true. A case that's short of its term loses a day
@@ -192,5 +201,31 @@ pub spec fn is_latest_end(latest: Date?, lines: [CaseLine]) -> Bool {
   date = latest else return every line in lines { line.ends is none }
   (any line in lines { line.ends == date }) and every line in lines {
     if line.ends is some(ends) { ends <= date }
+  }
+}
+
+// Flags for the judge
+
+// Nobody is credited with a day in the middle of an explained gap unless the judge is told.
+pub spec fn flags_credit_while_out(days: [DayLine], overlaps: [DateRun], entered: Docket) -> Bool {
+  every day in days {
+    every period in entered.explained_gaps {
+      if has_credit(day) and period.from < day.date < period.to { is_flagged(overlaps, day.date) }
+    }
+  }
+}
+
+// Nor with a day from before the offense.
+pub spec fn flags_credit_before_offense(
+  day: DayLine,
+  runs: [HeldBeforeOffense],
+  entered: Docket,
+) -> Bool {
+  every at, case in entered.cases {
+    if day.outcomes.get(at) is some(:credited | :carried_from(_))
+        and case.offense_date is some(offense)
+        and day.date < offense {
+      is_flagged(slips.runs_of(runs, at), day.date)
+    }
   }
 }

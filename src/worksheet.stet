@@ -1,24 +1,19 @@
 // Turns a docket into the worksheet for the hearing.
-part proofs/worksheet, proofs/no_carrying, proofs/counts
+part proofs/worksheet, proofs/counts, proofs/no_carrying, proofs/explained_gaps
 
 import json { Json }
 import time { Date }
 import ./assignment
 import ./carrying { Credits }
 import ./case_lines { CaseLine }
-import ./chains { are_rivals, follows }
+import ./chains { follows }
 import ./custody
-import ./date_runs { DateRun, are_apart, is_flagged }
-import ./day_lines { DayLine, NotCarried, day_line, matches_ledgers, shows_spare }
+import ./date_runs { DateRun }
+import ./day_lines { DayLine, NotCarried, day_line }
 import ./docket { Docket }
-import ./eligibility { has_cases_of, limits_of }
-import ./ledger { Ledger, Limits }
+import ./eligibility { limits_of }
 import ./missed_credit
-import ./promises {
-  accounts_for, accounts_for_offers, adds_up, carried_days, credits_no_chain_twice,
-  credits_only_the_past, has_credit, is_latest_end, is_scheduled, is_spare, lists_each_date_once,
-  serves_in_turn, serves_the_term,
-}
+import ./promises
 import ./schedule { Slot }
 import ./slips { HeldBeforeOffense }
 
@@ -37,49 +32,57 @@ pub data Worksheet {
 
 pub Worksheet is Json
 
+// The claims follow "What's proved" in README.md, heading by heading.
 pub fn prepare(entered: Docket) -> Worksheet fails docket.Problem {
+  // Refusing a docket
   claim succeeds == (entered.is_consistent() and schedule.fits_the_calendar(entered))
-  claim if succeeds { lists_each_date_once(result.days, entered) }
+
+  // Counting days
+  claim if succeeds { promises.lists_each_date_once(result.days, entered) }
+  claim if succeeds { promises.stays_within_a_century(result.days, entered) }
   claim if succeeds {
-    every day in result.days { credits_no_chain_twice(day, entered) }
+    every day in result.days { promises.accounts_for(day, entered) }
   }
 
+  claim if succeeds { promises.adds_up(result.cases, result.days) }
+  claim if succeeds { promises.credits_only_the_past(result.days, entered) }
+
+  // Sharing days. `accounts_for` says whom a day can be lost to, and proofs/counts.stet has more.
   claim if succeeds {
-    every day in result.days { accounts_for(day, entered) }
+    every day in result.days { promises.credits_no_chain_twice(day, entered) }
   }
 
+  // Carrying spare days
   claim if succeeds {
-    every day in result.days { accounts_for_offers(day, entered) }
+    every day in result.days { promises.accounts_for_offers(day, entered) }
   }
 
-  // Whatever was mistyped, no worksheet reaches back more than a hundred years.
+  // A case's own days are just those that the search gives it before anything is carried. From
+  // this, proofs/no_carrying.stet shows that carrying takes nothing away.
   claim if succeeds {
-    every day in result.days { day.date.year >= entered.hearing.year - 100 }
+    limits_of(entered, custody.calendar(entered)) returns alone
+      and day_lines.has_own_days(
+        result.days,
+        custody.calendar(entered),
+        assignment.assign(alone, entered.rules.credit_order).ledger,
+      )
   }
 
-  // Nor does an entry that reaches back so far cost anyone a day.
+  // The sentences' dates. `final_date` below and proofs/explained_gaps.stet have the rest.
+  claim if succeeds { promises.is_scheduled(result.cases, entered) }
+  claim if succeeds { promises.serves_in_turn(result.cases, entered) }
   claim if succeeds {
-    every period in entered.excluded { period.from.year >= entered.hearing.year - 100 }
+    every line in result.cases { promises.serves_the_term(line) }
   }
 
-  claim if succeeds { credits_only_the_past(result.days, entered) }
-  claim if succeeds { adds_up(result.cases, result.days) }
-  claim if succeeds { is_scheduled(result.cases, entered) }
-  claim if succeeds {
-    serves_in_turn(result.cases, entered) and every line in result.cases { serves_the_term(line) }
-  }
-
-  claim if succeeds and result.sooner_in_opposite_order is some(sooner) {
-    missed_credit.ends_after(result.cases, sooner)
-  }
-
+  // Flags for the judge, in the order in which they're printed
   claim if succeeds {
     slips.flags_unexplained_gaps(result.unexplained_gaps, entered)
   }
 
-  claim if succeeds { slips.flags_overlaps(result.overlaps, entered) }
   claim if succeeds {
-    flags_credit_while_out(result.days, result.overlaps, entered)
+    slips.flags_overlaps(result.overlaps, entered)
+      and promises.flags_credit_while_out(result.days, result.overlaps, entered)
   }
 
   claim if succeeds {
@@ -89,27 +92,17 @@ pub fn prepare(entered: Docket) -> Worksheet fails docket.Problem {
   claim if succeeds and result.may_miss_credit { missed_credit.is_short_of_a_term(result.cases) }
   claim if succeeds {
     slips.flags_custody_before_offenses(result.held_before_offense, entered)
-  }
-
-  // Nobody is credited with a day from before the offense unless the judge is told.
-  claim if succeeds {
-    every day in result.days {
-      flags_credit_before_offense(day, result.held_before_offense, entered)
-    }
+      and every day in result.days {
+        promises.flags_credit_before_offense(day, result.held_before_offense, entered)
+      }
   }
 
   claim if succeeds {
     slips.flags_forgotten_counts(result.counts_on_no_stay, entered)
   }
 
-  // A case's own days are just those that the search gives it before anything is carried.
-  claim if succeeds {
-    limits_of(entered, custody.calendar(entered)) returns alone
-      and has_own_days(
-        result.days,
-        custody.calendar(entered),
-        assignment.assign(alone, entered.rules.credit_order).ledger,
-      )
+  claim if succeeds and result.sooner_in_opposite_order is some(sooner) {
+    missed_credit.ends_after(result.cases, sooner)
   }
 
   entered.check()
@@ -120,16 +113,7 @@ pub fn prepare(entered: Docket) -> Worksheet fails docket.Problem {
   days = List.filled_by(calendar.size, day => day_line(entered, calendar[day], credits, day))
 
   // Without this step, the proof of `adds_up` takes a long search.
-  prove every case, total in credits.own.totals {
-    total == days.count(day => day.outcomes.get(case) is some(:credited))
-  } by {
-    counts_agree(days, credits.own.holders, case)
-  }
-
-  prove every case, total in credits.carried.totals { total == carried_days(days, case) } by {
-    carried_counts_agree(days, credits.carried.holders, case)
-  }
-
+  proof days_match_totals(days, credits)
   cases = case_lines.of(entered, credits)
   proof dates_agree(cases, entered)
   overlaps = slips.overlaps(entered)
@@ -151,46 +135,9 @@ pub fn prepare(entered: Docket) -> Worksheet fails docket.Problem {
   }
 }
 
-// An explained gap never changes a credit or an end date.
-pub proof fn explained_gaps_change_no_case(entered: Docket, explained_gaps: List<docket.Period>) {
-  spec other = Docket { ..entered, explained_gaps }
-  claim if prepare(entered) returns a and prepare(other) returns b { a.cases == b.cases }
-}
-
 // The last date that any sentence runs to, or none if there are no sentences.
 pub fn Worksheet.final_date(self) -> Date? {
-  claim is_latest_end(result, @cases)
+  claim promises.is_latest_end(result, @cases)
 
   case_lines.latest_end(@cases)
-}
-
-// Nobody is credited with a day in the middle of an explained gap unless the judge is told.
-spec fn flags_credit_while_out(days: [DayLine], overlaps: [DateRun], entered: Docket) -> Bool {
-  every day in days {
-    every period in entered.explained_gaps {
-      if has_credit(day) and period.from < day.date < period.to { is_flagged(overlaps, day.date) }
-    }
-  }
-}
-
-spec fn flags_credit_before_offense(
-  day: DayLine,
-  runs: [HeldBeforeOffense],
-  entered: Docket,
-) -> Bool {
-  every at, case in entered.cases {
-    if day.outcomes.get(at) is some(:credited | :carried_from(_))
-        and case.offense_date is some(offense)
-        and day.date < offense {
-      is_flagged(slips.runs_of(runs, at), day.date)
-    }
-  }
-}
-
-spec fn has_own_days(days: [DayLine], calendar: [custody.Day], own: Ledger) -> Bool {
-  days.size == calendar.size and days.size == own.holders.size and every at, day in days {
-    day.date == calendar[at].date and every case, outcome in day.outcomes {
-      (outcome is :credited) == own.holders[at].has(case)
-    }
-  }
 }

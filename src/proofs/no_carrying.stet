@@ -66,15 +66,19 @@ proof fn same_limits(entered: Docket, plain: Docket, calendar: [custody.Day]) {
 
 proof fn no_less_credit(a: Worksheet, b: Worksheet, entered: Docket, plain: Docket) {
   require is_without_carrying(plain, entered), has_same_own_days(a.days, b.days)
-  require a.cases.size == b.cases.size, adds_up(a.cases, a.days), adds_up(b.cases, b.days)
-  require every day in b.days { accounts_for_offers(day, plain) }
+  require a.cases.size == b.cases.size,
+    promises.adds_up(a.cases, a.days),
+    promises.adds_up(b.cases, b.days)
+  require every day in b.days { promises.accounts_for_offers(day, plain) }
   claim every at, line in a.cases { line.credit >= b.cases[at].credit } by {
     prove every day in b.days { day.outcomes.get(at) is not some(:carried_from(_)) }
   }
 }
 
 proof fn no_later_ends(a: [CaseLine], b: [CaseLine], entered: Docket, plain: Docket) {
-  require is_without_carrying(plain, entered), is_scheduled(a, entered), is_scheduled(b, plain)
+  require is_without_carrying(plain, entered),
+    promises.is_scheduled(a, entered),
+    promises.is_scheduled(b, plain)
   require every at, line in a { line.credit >= b[at].credit }
   claim ends_no_later(a, b)
 

@@ -1,29 +1,24 @@
 // Lemmas for the claims on `prepare`.
 part of worksheet
 
-proof fn counts_agree(days: [DayLine], holders: [List<Size>], case: Size) {
-  require days.size == holders.size
+// The worksheet's days add up to the ledgers' totals.
+proof fn days_match_totals(days: [DayLine], credits: Credits) {
+  require days.size == credits.own.holders.size, days.size == credits.carried.holders.size
+  require credits.carried.totals.size == credits.own.totals.size
   require every at, day in days {
-    (day.outcomes.get(case) is some(:credited)) == holders[at].has(case)
+    day.outcomes.size == credits.own.totals.size and every case, outcome in day.outcomes {
+      day_lines.matches_ledgers(outcome, credits, case, at)
+    }
   }
 
-  claim days.count(day => day.outcomes.get(case) is some(:credited))
-    == holders.count(cases => cases.has(case))
-}
-
-proof fn carried_counts_agree(days: [DayLine], holders: [List<Size>], case: Size) {
-  require days.size == holders.size
-  require every at, day in days {
-    (day.outcomes.get(case) is some(:carried_from(_))) == holders[at].has(case)
-  }
-
-  claim carried_days(days, case) == holders.count(cases => cases.has(case))
+  claim every case, total in credits.own.totals { total == promises.own_days(days, case) }
+  claim every case, total in credits.carried.totals { total == promises.carried_days(days, case) }
 }
 
 proof fn dates_agree(lines: [CaseLine], entered: Docket) {
-  require is_scheduled(lines, entered)
-  claim every line in lines { serves_the_term(line) }
-  claim serves_in_turn(lines, entered)
+  require promises.is_scheduled(lines, entered)
+  claim every line in lines { promises.serves_the_term(line) }
+  claim promises.serves_in_turn(lines, entered)
 
   prove every later, second in lines {
     every earlier, first in lines {
@@ -54,13 +49,16 @@ proof fn waits_for_chain(slots: [Slot], cases: [docket.Case], later: Int, earlie
 }
 
 proof fn credit_while_out_is_flagged(days: [DayLine], overlaps: [DateRun], entered: Docket) {
-  require every day in days { day.date <= entered.hearing and accounts_for(day, entered) }
-  require every day in days { accounts_for_offers(day, entered) }
+  require every day in days {
+    day.date <= entered.hearing and promises.accounts_for(day, entered)
+  }
+
+  require every day in days { promises.accounts_for_offers(day, entered) }
   require slips.flags_overlaps(overlaps, entered)
-  claim flags_credit_while_out(days, overlaps, entered)
+  claim promises.flags_credit_while_out(days, overlaps, entered)
 
   prove every day in days {
-    if has_credit(day) {
+    if promises.has_credit(day) {
       any span in entered.custody { custody.touches(span, day.date) }
     }
   } by {
@@ -70,8 +68,8 @@ proof fn credit_while_out_is_flagged(days: [DayLine], overlaps: [DateRun], enter
 
 // A carried day was held on the case that it came from.
 proof fn credit_is_for_custody(day: DayLine, entered: Docket) {
-  require accounts_for(day, entered) and accounts_for_offers(day, entered)
-  claim if has_credit(day) {
+  require promises.accounts_for(day, entered) and promises.accounts_for_offers(day, entered)
+  claim if promises.has_credit(day) {
     any span in entered.custody { custody.touches(span, day.date) }
   }
 }
@@ -82,9 +80,9 @@ proof fn credit_before_offense_is_flagged(
   entered: Docket,
 ) {
   require every day in days {
-    accounts_for(day, entered) and accounts_for_offers(day, entered)
+    promises.accounts_for(day, entered) and promises.accounts_for_offers(day, entered)
   }
 
   require slips.flags_custody_before_offenses(runs, entered)
-  claim every day in days { flags_credit_before_offense(day, runs, entered) }
+  claim every day in days { promises.flags_credit_before_offense(day, runs, entered) }
 }
