@@ -1,7 +1,5 @@
 import random
-import ./chains
-import ./sample_limits { best_totals, drawn_contest, in_order, stretched }
-import ./samples
+import ./sample_limits { best_totals, drawn_limits, in_order, stretched }
 
 const letters = "ABCDEF"
 
@@ -91,28 +89,12 @@ test "along a single chain, no other assignment does better" (
   }
 }
 
-// Five sentences and a few days that most of them want. Each sentence follows a third of those
-// above it, so the chains nearly always branch.
-fn drawn_limits(edit rng: random.Rng) -> Limits {
-  var cases = List<docket.Case>()
-  for letter in letters.bytes[..5] {
-    followed = cases.filter(_ => rng.below(3) == 0)
-    cases.push(samples.sentenced("{Char(letter)}", 1, followed.map(case => case.number[..])))
-  }
-
-  Limits {
-    terms: cases.map(_ => Size(rng.between(1, 3))),
-    is_eligible: List.filled_by(rng.between(1, 6), _ => cases.map(_ => rng.below(3) > 0)),
-    is_rival: chains.rival_table(cases, :each_concurrent),
-  }
-}
-
 test "along chains that run side by side, no other assignment does better" (
   seed: u64,
   order: CreditOrder,
 ) {
   var rng = random.new(seed)
-  var limits = drawn_limits(edit rng)
+  var limits = drawn_limits(edit rng, :five_in_chains)
   chain_of = limits.terms.map(_ => rng.below(2))
   for a, edit row in limits.is_rival {
     row = List.filled_by(row.size, b => a != b and chain_of[a] == chain_of[b])
@@ -131,7 +113,7 @@ fn branches(limits: Limits, cases: [Size]) -> Bool {
 
 test "chains branch exactly if a case has two rivals that can share a day" (seed: u64) {
   var rng = random.new(seed)
-  limits = drawn_limits(edit rng)
+  limits = drawn_limits(edit rng, :five_in_chains)
   expect limits.has_branches() == branches(limits, [0, 1, 2, 3, 4])
 }
 
@@ -140,7 +122,7 @@ test "the cases that have their turns before any chain branches get the best tot
   order: CreditOrder,
 ) {
   var rng = random.new(seed)
-  limits = drawn_limits(edit rng)
+  limits = drawn_limits(edit rng, :five_in_chains)
   var ahead = in_order(List.filled_by(limits.terms.size, case => Size(case)), order)
   while branches(limits, ahead) { _ = ahead.pop() }
   expect totals_of(limits, order)[..ahead.size] == best_totals(limits, order)[..ahead.size]
@@ -151,7 +133,7 @@ test "a case loses a day to one behind it only if a case that's further ahead ga
   order: CreditOrder,
 ) {
   var rng = random.new(seed)
-  limits = drawn_limits(edit rng)
+  limits = drawn_limits(edit rng, :five_in_chains)
   totals = totals_of(limits, order)
 
   // Drop the sentences from the back of the order, one by one.
@@ -179,7 +161,7 @@ test "where five sentences branch, no other assignment does better on 500 drawn 
   order = each(CreditOrder.all)
   var rng = random.new(1), tried = 0
   while tried < 500 {
-    limits = drawn_limits(edit rng)
+    limits = drawn_limits(edit rng, :five_in_chains)
     if not branches(limits, [0, 1, 2, 3, 4]) { continue }
     tried += 1
     expect totals_of(limits, order) == best_totals(limits, order)
@@ -190,9 +172,7 @@ test "with five counts of up to three cases, no other assignment does better on 
   order = each(CreditOrder.all)
   var rng = random.new(1)
   for _ in 0..500 {
-    cases =
-      List.filled_by(5, at => samples.count_of("case {rng.below(3)}", samples.sentenced("{at}", 1)))
-    limits = Limits { ..drawn_limits(edit rng), is_rival: chains.rival_table(cases, :one_case) }
+    limits = drawn_limits(edit rng, :five_counts)
     expect totals_of(limits, order) == best_totals(limits, order)
   }
 }
@@ -202,7 +182,7 @@ test "longer stays and terms never do worse than the best for short ones, repeat
   order: CreditOrder,
 ) {
   var rng = random.new(seed)
-  limits = drawn_limits(edit rng)
+  limits = drawn_limits(edit rng, :five_in_chains)
   times = rng.between(2, 30)
   expect totals_of(stretched(limits, times), order)
     >= best_totals(limits, order).map(total => Size(total * times))
@@ -210,7 +190,7 @@ test "longer stays and terms never do worse than the best for short ones, repeat
 
 test "with up to eight entries, no other assignment does better" (seed: u64, order: CreditOrder) {
   var rng = random.new(seed)
-  limits = drawn_contest(edit rng, 3, rng.between(1, 6))
+  limits = drawn_limits(edit rng, :up_to_eight)
   expect totals_of(limits, order) == best_totals(limits, order)
 }
 
@@ -219,7 +199,7 @@ test "where trading finds the best totals, each case keeps the dates that it gav
   order: CreditOrder,
 ) {
   var rng = random.new(seed)
-  limits = stretched(drawn_contest(edit rng, 3, 8), rng.between(1, 6))
+  limits = stretched(drawn_limits(edit rng, :up_to_eight, days: 8), rng.between(1, 6))
   traded = by_trading(limits, order)
   ledger = assign(limits, order).ledger
   expect in_order(ledger.totals, order) >= in_order(traded.totals, order)

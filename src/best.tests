@@ -1,10 +1,10 @@
 import random
-import ./sample_limits { best_totals, drawn_contest, in_order }
+import ./sample_limits { best_totals, drawn_limits, in_order }
 
 // Trades seldom miss on so few days, so this begins with no credit at all.
 test "the integer program finds the same totals as a full search" (seed: u64, order: CreditOrder) {
   var rng = random.new(seed)
-  var ledger = Ledger.new(drawn_contest(edit rng, 3, rng.between(1, 6)))
+  var ledger = Ledger.new(drawn_limits(edit rng, :up_to_eight))
   cases = in_order(List.filled_by(ledger.totals.size, case => Size(case)), order)
   if better_days(ledger, cases, usual_max_work) is some(days) { reassign(edit ledger, cases, days) }
 

@@ -1,24 +1,51 @@
 // Inputs for the searches that share out days, and the slow way to find their best totals.
-import random
+import random { Rng }
 import ./chains
-import ./docket { CreditOrder }
+import ./docket { Case, CreditOrder, SharedCredit }
 import ./ledger { Limits }
 import ./samples
 
-// Up to eight entries, which may be chains that branch, counts, or both, and may have no sentence.
-pub fn drawn_contest(edit rng: random.Rng, longest_term: Int, stays: Int) -> Limits {
-  rule = docket.SharedCredit.all[rng.below(2)]
-  var cases = List<docket.Case>()
-  for at in 0..rng.between(3, 8) {
-    followed = cases.filter(_ => rng.below(if rule is :one_case { 8 } else { 3 }) == 0)
-    case = samples.sentenced("{at}", 1, followed.map(other => other.number[..]))
-    cases.push(samples.count_of("case {rng.below(3)}", case))
+// What makes drawn sentences rivals.
+pub data Ties {
+  rule: SharedCredit,
+  chance_of_link: F64,  // That a sentence follows any one of those above it.
+  case_count: Int = 3,  // Under `one_case`, the sentences are counts of up to this many cases.
+}
+
+// Each sentence is one day, so callers set the terms that they need.
+pub fn drawn_cases(edit rng: Rng, count: Int, ties: Ties) -> List<Case> {
+  var cases = List<Case>()
+  for at in 0..count {
+    followed = cases.filter(_ => rng.chance(ties.chance_of_link))
+    var case = samples.sentenced("S{at}", 1, followed.map(other => other.number[..]))
+    if ties.rule is :one_case { case.count_of = "CR-{rng.below(ties.case_count)}" }
+    cases.push(case)
   }
 
+  cases
+}
+
+pub type Contest =
+  | five_in_chains  // Five sentences, whose chains usually branch.
+  | five_counts     // Five concurrent counts of up to three cases.
+  | up_to_eight     // Chains, counts or both, and some entries may have no sentence.
+
+// Terms of up to three days, and days that most cases want. Unless it's given, there are one to
+// six.
+pub fn drawn_limits(edit rng: Rng, contest: Contest, days: Int? = none) -> Limits {
+  in_chains = Ties { rule: :each_concurrent, chance_of_link: 1.0 / 3.0 }
+  linked_counts = Ties { rule: :one_case, chance_of_link: 1.0 / 8.0 }
+  (count, shortest_term, ties) = match contest {
+    :five_in_chains => (5, 1, in_chains)
+    :five_counts => (5, 1, Ties { rule: :one_case, chance_of_link: 0.0 })
+    :up_to_eight => (rng.between(3, 8), 0, if rng.chance(0.5) { in_chains } else { linked_counts })
+  }
+
+  cases = drawn_cases(edit rng, count, ties)
   Limits {
-    terms: cases.map(_ => Size(rng.below(longest_term + 1))),
-    is_eligible: List.filled_by(stays, _ => cases.map(_ => rng.below(3) > 0)),
-    is_rival: chains.rival_table(cases, rule),
+    terms: cases.map(_ => Size(rng.between(shortest_term, 3))),
+    is_eligible: List.filled_by(days else rng.between(1, 6), _ => cases.map(_ => rng.below(3) > 0)),
+    is_rival: chains.rival_table(cases, ties.rule),
   }
 }
 

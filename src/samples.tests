@@ -42,6 +42,23 @@ pub fn docket_of(cases: [Case], custody: [Span], rules: Rules = Rules {}) -> Doc
   Docket { defendant: "Pat Doe", hearing: date("2026-06-01"), rules, cases, custody }
 }
 
+// Each stay is its days and the cases that it's held on. They follow each other up to the hearing.
+pub fn held_in_turn(cases: [Case], stays: [(Int, Text)], rules: Rules = Rules {}) -> Docket {
+  var entered = docket_of(cases, [], rules), back = stays.sum(held => held.0)
+  for (days, numbers) in stays {
+    entered.custody.push(
+      stay("{before_hearing(back)}", "{before_hearing(back - days + 1)}", numbers.words().list())
+    )
+    back -= days
+  }
+
+  entered
+}
+
+fn before_hearing(days: Int) -> Date {
+  date("2026-06-01").plus_days(-days) else panic("it's within a century of 2026")
+}
+
 // A docket that uses every field. Its dates are crowded into the two weeks before the hearing, but
 // now and then one is years earlier.
 pub fn drawn_docket(seed: u64) -> Docket {
@@ -124,6 +141,5 @@ fn drawn_period(edit rng: Rng, reason: Str) -> Period {
 }
 
 fn drawn_date(edit rng: Rng) -> Date {
-  days_before = if rng.chance(0.01) { 1100 } else { rng.below(14) }
-  date("2026-06-01").plus_days(-days_before) else panic("it's near 2026")
+  before_hearing(if rng.chance(0.01) { 1100 } else { rng.below(14) })
 }

@@ -2,23 +2,9 @@
 import random { Rng }
 import ./chains
 import ./docket { Case, Docket, Rules, Term }
-import ./samples { count_of, date, docket_of, sentenced, stay }
+import ./sample_limits { Ties, drawn_cases }
+import ./samples { count_of, held_in_turn, sentenced }
 import ./worksheet { prepare }
-
-// Each stay is its days and the cases that it's held on. They follow each other up to the hearing.
-fn held_in_turn(cases: [Case], stays: [(Int, Text)], rules: Rules = Rules {}) -> Docket {
-  var entered = docket_of(cases, [], rules), back = stays.sum(held => held.0)
-  for (days, numbers) in stays {
-    entered.custody.push(stay(before(back), before(back - days + 1), numbers.words().list()))
-    back -= days
-  }
-
-  entered
-}
-
-fn before(days: Int) -> Text {
-  "{date("2026-06-01").plus_days(-days) else panic("it's within a century of 2026")}"
-}
 
 fn credits(entered: Docket) -> List<Size> { prepare(entered).cases.map(line => line.credit) }
 
@@ -78,20 +64,6 @@ test "the end of a chain that has two beginnings gets every day that the others 
   expect credits(held_in_turn(cases, stays)) == [60, 60, 30, 30, 30]
 }
 
-// Each sentence is one day. Under `one_case` they're counts of a few cases, and seldom consecutive.
-fn drawn_cases(edit rng: Rng, count: Int, rules: Rules) -> List<Case> {
-  has_counts = rules.shared_credit is :one_case
-  chance_of_link = if has_counts { rng.float() / 8.0 } else { 3.0 / F64(count) }
-  var cases = List<Case>()
-  for at in 0..count {
-    followed = cases.filter(_ => rng.chance(chance_of_link))
-    case = sentenced("S{at}", 1, followed.map(other => other.number[..]))
-    cases.push(if has_counts { count_of("CR-{rng.below(count / 2)}", case) } else { case })
-  }
-
-  cases
-}
-
 // Gives each stay to some sentences that can share it, and makes their terms just what they got. So
 // the days can cover every term, but with none to spare.
 fn just_covered(edit rng: Rng, sentences: Int, stays: Int, longest_stay: Int) -> Docket {
@@ -100,8 +72,12 @@ fn just_covered(edit rng: Rng, sentences: Int, stays: Int, longest_stay: Int) ->
     credit_order: docket.CreditOrder.all[rng.below(2)],
   }
 
-  var cases = drawn_cases(edit rng, sentences, rules), terms = List.filled(sentences, 0)
-  is_rival = chains.rival_table(cases, rules.shared_credit)
+  // Counts are seldom consecutive.
+  rule = rules.shared_credit
+  chance_of_link = if rule is :one_case { rng.float() / 8.0 } else { 3.0 / F64(sentences) }
+  ties = Ties { rule, chance_of_link, case_count: sentences / 2 }
+  var cases = drawn_cases(edit rng, sentences, ties), terms = List.filled(sentences, 0)
+  is_rival = chains.rival_table(cases, rule)
   var held = List<(Int, Text)>()
   for _ in 0..stays {
     days = rng.between(1, longest_stay)

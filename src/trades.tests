@@ -1,7 +1,7 @@
 // Compares the trades with a slow model, which reads every date and copies the ledger at each move.
 // Dockets that get the best totals have to keep their dates, so the two must agree on every day.
 import random
-import ./sample_limits { drawn_contest, stretched }
+import ./sample_limits { drawn_limits, stretched }
 
 fn trade_by_model(edit ledger: Ledger, case: Size, effort: Effort) {
   while ledger.has_room(case) {
@@ -61,7 +61,8 @@ fn after_trade(ledger: Ledger, edit search: Search, case: Size, day: Size) -> Le
 
 test "trading by piles gives each case the same days as trading date by date" (seed: u64) {
   var rng = random.new(seed)
-  var ledger = Ledger.new(stretched(drawn_contest(edit rng, 3, 6), rng.between(1, 3)))
+  var ledger =
+    Ledger.new(stretched(drawn_limits(edit rng, :up_to_eight, days: 6), rng.between(1, 3)))
   var model = copy ledger
   for case in 0..ledger.totals.size {
     for effort in Effort.all {

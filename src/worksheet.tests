@@ -1,6 +1,6 @@
 import ./day_lines { Outcome }
 import ./docket { Case, Rules }
-import ./samples { count_of, date, docket_of, period, sentenced, stay }
+import ./samples { count_of, date, docket_of, held_in_turn, period, sentenced, stay }
 
 fn summary(entered: Docket) -> List<Text> {
   prepare(entered).cases.map(line => {
@@ -137,24 +137,21 @@ test "where chains branch, a case doesn't lose a day to those that are behind it
   expect sheet.days[0].outcomes[each(0, 1)] == :not_credited(:credited_to(2))
 }
 
-// Three stays of thirty days, up to the hearing.
-fn held_in_turn(cases: [Case], first: [Str], second: [Str], third: [Str]) -> Docket {
-  docket_of(cases, [
-    stay("2026-03-03", "2026-04-01", first),
-    stay("2026-04-02", "2026-05-01", second),
-    stay("2026-05-02", "", third),
-  ])
+// The last stay has no release.
+fn still_held(take entered: Docket) -> Docket {
+  entered.custody[entered.custody.size - 1].to = none
+  entered
 }
 
 test "two sentences that follow a third both get the days that it can do without" {
   cases = [sentenced("A", 60), sentenced("B", 90, ["A"]), sentenced("C", 90, ["A"])]
-  expect summary(held_in_turn(cases, ["A", "B", "C"], ["A", "C"], ["A", "B"]))
+  expect summary(still_held(held_in_turn(cases, [(30, "A B C"), (30, "A C"), (30, "A B")])))
     == ["A 60 2026-06-01", "B 30 2026-07-30", "C 30 2026-07-30"]
 }
 
 test "two sentences share their days, so that the one that follows both gets the rest" {
   cases = [sentenced("A", 30), sentenced("B", 30), sentenced("C", 60, ["A", "B"])]
-  expect summary(held_in_turn(cases, ["B", "C"], ["A", "C"], ["A", "B", "C"]))
+  expect summary(still_held(held_in_turn(cases, [(30, "B C"), (30, "A C"), (30, "A B C")])))
     == ["A 30 2026-06-01", "B 30 2026-06-01", "C 60 2026-06-01"]
 }
 
