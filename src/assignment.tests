@@ -1,5 +1,5 @@
 import random
-import ./sample_limits { best_totals, drawn_limits, in_order, stretched }
+import ./sample_limits { Contest, best_totals, drawn_limits, in_order, stretched }
 
 const letters = "ABCDEF"
 
@@ -103,8 +103,9 @@ test "along chains that run side by side, no other assignment does better" (
   expect totals_of(limits, order) == best_totals(limits, order)
 }
 
-// Whether one of these cases is the rival of two others that can share a day.
-fn branches(limits: Limits, cases: [Size]) -> Bool {
+// Whether some case is the rival of two others that can share a day.
+fn branches(limits: Limits) -> Bool {
+  cases = List.filled_by(limits.terms.size, case => case)
   cases.any(case => {
     rivals = cases.filter(other => limits.is_rival[case][other])
     rivals.any(a => rivals.any(b => a != b and not limits.is_rival[a][b]))
@@ -114,33 +115,44 @@ fn branches(limits: Limits, cases: [Size]) -> Bool {
 test "chains branch exactly if a case has two rivals that can share a day" (seed: u64) {
   var rng = random.new(seed)
   limits = drawn_limits(edit rng, :five_in_chains)
-  expect limits.has_branches() == branches(limits, [0, 1, 2, 3, 4])
+  expect limits.has_branches() == branches(limits)
 }
 
-test "the cases that have their turns before any chain branches get the best totals" (
+// So few days are seldom hard to share out, so each seed draws several inputs.
+fn expect_best_totals(contest: Contest, seed: u64, order: CreditOrder) {
+  var rng = random.new(seed)
+  for _ in 0..8 {
+    limits = drawn_limits(edit rng, contest)
+    expect totals_of(limits, order) == best_totals(limits, order)
+  }
+}
+
+test "with five sentences in chains, no other assignment does better" (
+  seed: u64,
+  order: CreditOrder,
+) {
+  expect_best_totals(:five_in_chains, seed, order)
+}
+
+test "with five counts of up to three cases, no other assignment does better" (
+  seed: u64,
+  order: CreditOrder,
+) {
+  expect_best_totals(:five_counts, seed, order)
+}
+
+test "a sentence gets its best total, however many sentences are behind it" (
   seed: u64,
   order: CreditOrder,
 ) {
   var rng = random.new(seed)
-  limits = drawn_limits(edit rng, :five_in_chains)
-  var ahead = in_order(List.filled_by(limits.terms.size, case => Size(case)), order)
-  while branches(limits, ahead) { _ = ahead.pop() }
-  expect totals_of(limits, order)[..ahead.size] == best_totals(limits, order)[..ahead.size]
-}
-
-test "a case loses a day to one behind it only if a case that's further ahead gains" (
-  seed: u64,
-  order: CreditOrder,
-) {
-  var rng = random.new(seed)
-  limits = drawn_limits(edit rng, :five_in_chains)
-  totals = totals_of(limits, order)
+  var limits = drawn_limits(edit rng, :five_in_chains)
+  best = best_totals(limits, order)
 
   // Drop the sentences from the back of the order, one by one.
-  var fewer = copy limits
-  for kept in reverse 1..limits.terms.size {
-    fewer.terms[if order is :first_to_last { kept } else { limits.terms.size - 1 - kept }] = 0
-    expect totals[..kept] >= totals_of(fewer, order)[..kept]
+  for turn, last in reverse in_order([0, 1, 2, 3, 4], order) {
+    expect totals_of(limits, order)[..turn + 1] == best[..turn + 1]
+    limits.terms[last] = 0
   }
 }
 
@@ -154,26 +166,6 @@ test "with three sentences that branch, and any three days, no other assignment 
     for order in CreditOrder.all {
       expect totals_of(limits, order) == best_totals(limits, order)
     }
-  }
-}
-
-test "where five sentences branch, no other assignment does better on 500 drawn inputs" {
-  order = each(CreditOrder.all)
-  var rng = random.new(1), tried = 0
-  while tried < 500 {
-    limits = drawn_limits(edit rng, :five_in_chains)
-    if not branches(limits, [0, 1, 2, 3, 4]) { continue }
-    tried += 1
-    expect totals_of(limits, order) == best_totals(limits, order)
-  }
-}
-
-test "with five counts of up to three cases, no other assignment does better on 500 drawn inputs" {
-  order = each(CreditOrder.all)
-  var rng = random.new(1)
-  for _ in 0..500 {
-    limits = drawn_limits(edit rng, :five_counts)
-    expect totals_of(limits, order) == best_totals(limits, order)
   }
 }
 
