@@ -1,20 +1,91 @@
 # Credit for Days Served
 
-Assigns the days that a defendant has spent in custody to concurrent and consecutive sentences, under
-a court's own rules. The worksheet gives each case's credit and end date, says why any day wasn't
-credited, and flags for the judge any unexplained gap, any spare days that an order could carry over,
-and entries that look like slips. **End dates ignore good time, parole, and suspended and life terms.**
+Before a sentencing hearing, a clerk has to work out how many days the defendant has already served, and
+which sentences those days count toward. This program does that under a court's own rules. The clerk writes
+a *docket*, which lists the cases, their sentences and the stays in jail. The program prints a *worksheet*,
+which gives each case's credit and end date, and says why any day wasn't credited. It also flags what the
+judge should look at, such as a gap in custody that nothing explains. **Its end dates ignore good time,
+parole, and suspended and life terms.**
 
-    stet build
-    tmp/main examples/rivera.json           # prints examples/rivera.txt
-    tmp/main --json examples/rivera.json
+It's a command, and also [a library](#the-library) for other Stet programs. The rules for counting and
+sharing days are [proved](#whats-proved) for every docket, so that no day counts twice along consecutive
+sentences, for instance. That each sentence gets as many days as it possibly can is [only
+tested](#whats-only-tested), and so is the printing.
 
-`-` reads standard input. It exits with 1 if the docket is refused, 2 if it can't be read or an option
-is wrong, and 3 if output was lost. In the JSON, each date has one outcome for each case, in the order
-of `cases`, and an outcome names another case by its position in that list, from 0.
+## Making a worksheet
+Pat Doe was held on two cases for 25 days in May. On June 1 the judge imposes 10 days on the first, and then
+60 days on the second. To get the worksheet, run this in the project's folder:
+
+```sh
+stet build
+tmp/main - <<'END'
+{
+  "defendant": "Pat Doe",
+  "hearing": "2026-06-01",
+  "cases": [
+    {"number": "CR-1", "sentence": {"term": {"days": 10}}},
+    {"number": "CR-2", "sentence": {"term": {"days": 60}, "consecutive_to": ["CR-1"]}}
+  ],
+  "custody": [
+    {"jail": "County", "from": "2026-05-01", "to": "2026-05-25", "held_on": ["CR-1", "CR-2"]}
+  ]
+}
+END
+```
+
+The first line builds the program, and is needed only once. The rest prints this:
+
+```text
+CREDIT FOR DAYS SERVED
+Defendant:  Pat Doe
+Hearing:    2026-06-01
+In custody: 25 days (25 credited, 0 not credited)
+Final date: 2026-07-15
+
+FOR THE JUDGE
+Unexplained gap in custody: 2026-05-26 to 2026-05-31 (6 days).
+
+SENTENCES
+Case  Sentence            Days  Credit  Left  Begins       Ends
+CR-1  10 days               10      10     0  time served  2026-06-01
+CR-2  60 days after CR-1    60      15    45  2026-06-01   2026-07-15
+
+DAYS IN CUSTODY
+From        To          Days  Held on  Outcome
+2026-05-01  2026-05-10    10  CR-1     credited
+                              CR-2     not credited: already counted toward CR-1
+2026-05-11  2026-05-25    15  CR-1     not credited: other days cover the whole term
+                              CR-2     credited
+
+EXPLAINED GAPS
+None.
+
+EXCLUDED DATES
+None.
+
+LOCAL RULES
+Any part of a date in custody counts as a day. A transfer date is one day.
+Concurrent sentences can share a day. Consecutive sentences can't.
+Cases are credited in order, from the first to the last.
+Sentences begin on the hearing date, so it earns no credit.
+```
+
+The first 10 days cover CR-1. They can't count again toward CR-2, which follows it, so CR-2 gets the other
+15 and has 45 left to serve. Nothing in the docket says where Pat was after May 25, so the judge is told, in
+case a stay is missing.
+
+The `-` has the program read the docket from standard input. Usually you'll save the docket in a file and
+give its name instead. For example, `tmp/main examples/rivera.json` reads [a fuller
+docket](examples/rivera.json), and prints [its worksheet](examples/rivera.txt).
+
+With `--json`, the worksheet is printed as JSON. There, each date has one outcome for each case, in the
+order of `cases`, and an outcome names another case by its position in that list, from 0.
+
+The program exits with 1 if [the docket is refused](#why-a-docket-is-refused), with 2 if the file can't be
+read or an option is wrong, and with 3 if output was lost.
 
 ## The docket
-Start from [examples/rivera.json](examples/rivera.json).
+A docket is written in JSON, and has these fields.
 
 | Field | What to enter |
 |-|-|
@@ -23,7 +94,7 @@ Start from [examples/rivera.json](examples/rivera.json).
 | `custody` | Each stay's `jail`, `from`, `to` and `held_on`. Write `2026-03-01` or `2026-03-01 14:30`. Leave out `to` if the defendant is still held. Stays may overlap, and be in any order. If a hold begins or ends partway through a stay, enter an overlapping stay for it, since each `to` is read as a release. |
 | `explained_gaps` | Optional. `from`, `to` and `reason` for time out of custody, such as on bond. |
 | `excluded` | Optional. The same, for dates that earn no credit, such as those spent on an older sentence. |
-| `rules` | Optional. See below, where the first choice of each is the default. |
+| `rules` | Optional. The court's [local rules](#local-rules). |
 
 Each `to` is a release, even if the same jail books the defendant on the next date. **Under `overnight`,
 that costs a day:** a stay that ends on May 10 and another that begins on May 11 lose May 10. So enter
@@ -35,10 +106,8 @@ Months and years are measured from where the sentence would begin with no credit
 Someone who's held for all of February 2026, and given a month on March 1, has 28 days of credit against
 a term of 31, and three days left to serve.
 
-A stay or an excluded period is refused if the hearing's year less the year of its `from` is over 100. For
-a hearing in 2026, all of 1926 is accepted and all of 1925 is refused. That catches 0026 for 2026, but **a
-nearer slip, such as 2016, isn't refused**. A stay is flagged if it reaches back before a case's
-`offense_date`, so enter that where it's known. Explained gaps have no such limit.
+## Local rules
+The docket's `rules` can set any of these. The first choice of each is the default.
 
 | Rule | Choices |
 |-|-|
@@ -47,6 +116,30 @@ nearer slip, such as 2016, isn't refused**. A stay is flagged if it reaches back
 | `credit_order` | Cases take their days `"first_to_last"` or `"last_to_first"`. A case trades a shared day for another if that lets the next case have it. |
 | `credit_hearing_day` | With `false`, sentences begin on the hearing date. With `true`, it can earn credit, and they begin the day after. |
 | `spare_days` | A sentence carries spare days `"by_order"` alone, from its `carry_from`. With `"along_chain"`, it also carries from every sentence that it follows or that follows it, directly or not. |
+
+## Why a docket is refused
+A docket that's refused gets no worksheet, but a message that says what to correct. Entries are numbered
+from 0, so `custody[2]` is the third stay.
+
+A docket can't be read at all if it isn't JSON, lacks a field that it needs, or has one that's unknown, such
+as a misspelled rule. Nor can it if a value makes no sense: a date that doesn't exist, a blank name, a term
+of no days, a stay that's held on no case, a period that ends before it begins, or `minimum_hours` outside 1
+to 24.
+
+Once it's been read, it's refused for each of these, and for nothing else:
+- A case is listed twice, or has an offense date after the hearing.
+- A sentence follows anything but a sentence above it, carries from anything but another case, or would
+  reach the end of 9999 with no credit.
+- A stay names an unknown case, ends before it begins, has a date after the hearing, is booked beyond the
+  limit of 100 years, or lacks times that the rules need.
+- An excluded period begins beyond the limit of 100 years.
+
+That limit goes by the years' numbers: the hearing's year less the year of the `from` can't be over 100. For a
+hearing in 2026, all of 1926 is accepted and all of 1925 is refused. Explained gaps have no such limit.
+
+The limit catches 0026 for 2026, but **a nearer slip, such as 2016, isn't refused**. A stay is flagged if it
+reaches back before a case's `offense_date`, so enter that where it's known. An excluded period with such a
+slip, or with a `to` that's too late, can cost credit with no flag, so check its dates on the worksheet.
 
 ## Counts of one case
 Entries with the same `count_of`, such as `"CR-7"`, are counts of one case. So is an entry with no
@@ -111,6 +204,9 @@ The worksheet lists these in order, with one line for an unbroken run of dates. 
 | A count on no stay | `counts_on_no_stay` | The counts, in the order of `cases`. |
 | The opposite credit order would end custody sooner | `sooner_in_opposite_order` | That order's final date, if it's earlier. |
 
+A date between the first booking and the hearing is an unexplained gap if no stay, explained gap or excluded
+period covers it. That includes the time after the last release.
+
 A spare date is flagged if no case got it, while some sentence still has days left and no offense date
 after it. All such dates are flagged, even if they're more than the days left.
 
@@ -144,17 +240,14 @@ pub fn credits(source: [u8]) -> List<Text> {
 ```
 
 ## What's proved
-The proofs are about `prepare`, from a `Docket` that's been read to the `Worksheet` that it returns. They
-rely on Stet's calendar, and on its way of comparing jails' names. **They don't show that the totals are
-[the best](#the-best-totals).** That's only tested.
+Stet's prover has shown that each statement here holds for every docket that gets an answer, and not just
+for examples. The proofs are about `prepare`, from a `Docket` that's been read to the `Worksheet` that it
+returns. They rely on Stet's calendar, and on its way of comparing jails' names. **They don't show that the
+totals are [the best](#the-best-totals).** That's only tested.
 
-A docket is refused for each of these, and for nothing else:
-- A case is listed twice, or has an offense date after the hearing.
-- A sentence follows anything but a sentence above it, carries from anything but another case, or would
-  reach the end of 9999 with no credit.
-- A stay names an unknown case, ends before it begins, has a date after the hearing, is booked beyond the
-  limit of 100 years, or lacks times that the rules need.
-- An excluded period begins beyond the limit of 100 years.
+Refusing a docket:
+- Once it's been read, a docket is refused for each of [the reasons listed above](#why-a-docket-is-refused),
+  and for nothing else.
 
 Counting days:
 - Each date from the first booking to the hearing appears once, however many jails it was spent in,
@@ -205,20 +298,21 @@ Flags for the judge:
 - If the opposite order is flagged, the date that's given is earlier than `final_date`.
 
 ## What's only tested
-- Reading a docket, which entry a refusal names, matching jails' names, and the exit codes.
-- The printed text and JSON. Drawn dockets are printed and read back, and their rows, counts, dates and
-  flags are compared with the worksheet. Each date from the first booking up to the hearing has to be
-  on the page, and the lists of counts have to match the docket.
-- That `count_of` changes nothing but its own flag and list under `each_concurrent`, or if no case has two
-  counts.
-- That the opposite order is flagged whenever it ends custody sooner, and with that order's final date.
-- That the flags for custody before an offense and for a count on no stay change no credit or date.
-- That no docket causes a panic or an endless search. A few conditions that should always hold are checked
-  on every run: credit never pushes a sentence off the calendar, and the days that the exact search
-  chooses keep the rules of credit.
-- That a worksheet without the line about trading has the best totals. They're compared with a full search,
-  in both orders, on drawn inputs of up to eight entries and a few days, with chains, counts or both. Dockets
+These are checked on examples, and on dockets that are drawn at random, so a rare docket could still go wrong.
+- Tests check how a docket is read, which entry a refusal names, how jails' names match, and the exit codes.
+- Drawn dockets are printed as text and as JSON, and read back. Their rows, counts, dates and flags are
+  compared with the worksheet. Each date from the first booking up to the hearing has to be on the page, and
+  the lists of counts have to match the docket. The example at the top of this page is run as it's shown.
+- A worksheet without the line about trading has the best totals. They're compared with a full search, in
+  both orders, on drawn inputs of up to eight entries and a few days, with chains, counts or both. Dockets
   with longer stays are built from a known answer, with own days or carried ones.
-- That small dockets never get that line, and nor do those without counts or branching chains. Dockets of
-  eight sentences and eight stays are timed with a century in custody.
-- Which of its own or offered days a case takes, and that the exact search moves none unless a total improves.
+- Small dockets never get that line, and nor do those without counts or branching chains. Dockets of eight
+  sentences and eight stays are timed with a century in custody.
+- Tests check which of its own or offered days a case takes, and that the exact search moves none unless a
+  total improves.
+- `count_of` changes nothing but its own flag and list under `each_concurrent`, or if no case has two counts.
+- The opposite order is flagged whenever it ends custody sooner, and with that order's final date.
+- The flags for custody before an offense and for a count on no stay change no credit or date.
+- No docket causes a panic or an endless search. Two conditions that should always hold are checked on every
+  run: credit never pushes a sentence off the calendar, and the days that the exact search chooses keep the
+  rules of credit.
