@@ -316,3 +316,24 @@ These are checked on examples, and on dockets that are drawn at random, so a rar
 - No docket causes a panic or an endless search. Two conditions that should always hold are checked on every
   run: credit never pushes a sentence off the calendar, and the days that the exact search chooses keep the
   rules of credit.
+
+## Finding your way in the code
+Start at `prepare` in src/worksheet.stet. Its claims follow [What's proved](#whats-proved), heading by heading,
+and its body takes a docket through these modules of src/. [NOTES.md](NOTES.md) has the rules that any change
+has to keep.
+
+| Job | Modules |
+|-|-|
+| Reading and checking a docket | `docket` and `stamp` |
+| Working out the days, the terms and who can't share a day | `custody`, `schedule` and `chains`, which `eligibility` puts together |
+| Assigning own days, and then carried ones | `carrying` runs `assignment` for each, and a `ledger` records the result |
+| Trading days, which decides most dates | `trades`, which tries its moves in a `trial`, on `piles` of like days |
+| Finding any totals that the trades missed | `best` and `integer_program` |
+| Making the worksheet's lines | `day_lines` and `case_lines` |
+| Flagging things for the judge | `slips` and `missed_credit`, which share `date_runs` |
+| Stating and proving the rules | `promises`, and the files in src/proofs/ |
+| Printing, and the command | `report` and `main` |
+
+A module's tests are beside it, in a .tests file. golden/ has dockets with the output that's expected of them,
+and test/ has scripts that run the built program. To check a change, run `stet prove --thorough`, and then
+`stet test --thorough --scripts`.
