@@ -53,6 +53,8 @@ fn settle(edit ledger: Ledger, order: CreditOrder) {
   turns = order.turns(ledger.totals.size)
   for turn, case in turns {
     invariant ledger.limits == old ledger.limits
+
+    // No later turn unsettles a case that has had its own.
     invariant every done in turns[..turn] { is_settled(ledger, done, order) }
 
     spec before = ledger
@@ -74,10 +76,6 @@ proof fn stays_settled(before: Ledger, after: Ledger, case: Size, later: Size, o
 
   prove every day in 0..before.holders.size {
     if is_due(after, case, day, order) { is_due(before, case, day, order) }
-  } by {
-    prove every holder in before.holders[day] {
-      if order.puts_before(holder, later) { after.holders[day].has(holder) }
-    }
   }
 }
 

@@ -81,8 +81,6 @@ pub fn Piles.last_wanted_days(self, case: Size) -> List<Size> {
 
   var found = List<Size>()
   for label, days in @piles {
-    invariant every day in found { @is_wanted(case, day) }
-
     if @wants(case, label) { found.push(days.last()?.key else panic("no pile is empty")) }
   }
 

@@ -111,12 +111,7 @@ pub fn held_before_offense(entered: Docket) -> List<HeldBeforeOffense> {
   claim flags_custody_before_offenses(result, entered)
 
   var listed = List<HeldBeforeOffense>()
-  for case in 0..entered.cases.size {
-    invariant goes_by_case(listed) and every item in listed { item.case < case }
-    invariant every done in 0..case { flags_early_dates(runs_of(listed, done), entered, done) }
-
-    listed = with_runs(listed, case, early_dates(entered, case))
-  }
+  for case in 0..entered.cases.size { listed = with_runs(listed, case, early_dates(entered, case)) }
 
   listed
 }

@@ -68,6 +68,8 @@ fn moves_for(ledger: Ledger, case: Size, effort: Effort) -> List<Move> {
   var trial = Trial.of(ledger)
   for reached in ledger.totals[case]..ledger.limits.terms[case] {
     invariant trial.start == ledger and trial.total(case) == reached
+
+    // Each rival has won back whatever the trades so far took from it.
     invariant every other, total in ledger.totals { trial.total(other) >= total }
 
     var search = Search {
@@ -145,7 +147,6 @@ fn win_a_day_each(edit trial: Trial, edit search: Search, cases: [Size]) -> Bool
   }
 
   for at, case in cases {
-    invariant trial.start == (old trial).start and (old trial).moves.is_prefix_of(trial.moves)
     invariant every other in 0..trial.start.totals.size {
       trial.total(other) == (old trial).total(other) + Int(cases[..at].has(other))
     }

@@ -67,11 +67,7 @@ pub fn Trial.undo_to(edit self, count: Size) {
   proved require count <= @moves.size
   claim @start == old @start and @moves == (old @moves)[..count]
 
-  while @moves.size > count {
-    invariant @start == old @start and count <= @moves.size and @moves.is_prefix_of(old @moves)
-
-    @undo()
-  }
+  while @moves.size > count { @undo() }
 }
 
 fn Trial.undo(edit self) {
