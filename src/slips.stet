@@ -1,6 +1,5 @@
 // The flags for what looks like a slip in the docket, in the order in which they're printed. They
-// need only the docket, and change no credit. Each has its rule first, and then the code to find
-// it.
+// need only the docket, and change no credit. Each has its rule first, and then its code.
 import time { Date }
 import ./chains
 import ./custody { is_in_calendar, touches, was_held }

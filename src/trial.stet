@@ -1,6 +1,5 @@
 // Tries moves out on a scratch copy of a ledger, where they're cheap to take back. Its claims tie
-// the copy to the list of moves, so what's proved of a trial holds when the moves are made for
-// real.
+// the copy to the list of moves, so what's proved of a trial holds for the ledger too.
 import ./ledger { Ledger, sharers }
 import ./piles { Piles }
 
