@@ -9,8 +9,8 @@ parole, and suspended and life terms.**
 
 It's a command, and also [a library](#the-library) for other Stet programs. The rules for counting and
 sharing days are [proved](#whats-proved) for every docket, so that no day counts twice along consecutive
-sentences, for instance. That each sentence gets as many days as it possibly can is [only
-tested](#whats-only-tested), and so is the printing.
+sentences, for instance. That no other way of sharing the days would give [better totals](#the-best-totals)
+is [only tested](#whats-only-tested), and so is the printing.
 
 ## Making a worksheet
 Pat Doe was held on two cases for 25 days in May. On June 1 the judge imposes 10 days on the first, and then
@@ -121,10 +121,9 @@ The docket's `rules` can set any of these. The first choice of each is the defau
 A docket that's refused gets no worksheet, but a message that says what to correct. Entries are numbered
 from 0, so `custody[2]` is the third stay.
 
-A docket can't be read at all if it isn't JSON, lacks a field that it needs, or has one that's unknown, such
-as a misspelled rule. Nor can it if a value makes no sense: a date that doesn't exist, a blank name, a term
-of no days, a stay that's held on no case, a period that ends before it begins, or `minimum_hours` outside 1
-to 24.
+It's refused as it's being read if it isn't JSON, lacks a field that it needs, or has one that's unknown, such
+as a misspelled rule. The same goes for a value that makes no sense, such as a date that doesn't exist, a blank
+name, a term of no days, a stay on no case, a period that ends before it begins, or `minimum_hours` over 24.
 
 Once it's been read, it's refused for each of these, and for nothing else:
 - A case is listed twice, or has an offense date after the hearing.
